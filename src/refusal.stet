@@ -1,0 +1,10 @@
+// Why a request wasn't carried out. The reply is `ERR` and the case's name.
+
+// The connection is closed if what follows on it might not be requests, or might depend on a write
+// that wasn't saved.
+pub table Refusal | closes_connection: Bool {
+  syntax          | true  // The line isn't a request.
+  too_long        | true  // The line is over the size limit.
+  full            | true  // There's no room, and nothing was changed.
+  down            | true  // The request couldn't be finished. A write may or may not have been saved.
+}

@@ -8,6 +8,7 @@ import system
 import tasks
 import server/listener
 import server/saved_state
+import ./access
 import ./state { database }
 import ./talk
 
@@ -16,13 +17,13 @@ data Options is cli.Cli {
   data: cli.File,       // the folder that holds this shard's data
 }
 
-fn serve(address: net.Address) {
+fn serve(address: net.Address, tokens: access.Tokens) {
   has_listened = listener.serve(
     address.host,
     address.port,
     talk.options,
     port => Console.line("listening on {address.line_with_port(port)}"),
-    connection => talk.handle_connection(edit connection),
+    connection => talk.handle_connection(edit connection, tokens),
     talk.send_goodbye,
   )
   if not has_listened { tasks.quit(1) }
@@ -33,7 +34,8 @@ fn serve(address: net.Address) {
 fn main() {
   system.private_file_modes()
   options = cli.read<Options>("shard")
+  tokens = access.tokens_from_env()
   with saved_state.Store = database.open_in(options.data.path()) {
-    database.upkeep().run(() => serve(options.listen))
+    database.upkeep().run(() => serve(options.listen, tokens))
   }
 }

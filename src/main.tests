@@ -1,47 +1,102 @@
 // These tests run the real main on a simulated network, disk and clock.
-import server/scenarios { power_loss, set_disk_fault, start, write_bytes }
+import server/scenarios { close, power_loss, set_disk_fault, start, write_bytes }
 
 with scenarios
 
+fn token_of(name: Str) -> Text { "the-secret-token-of-{name}" }
+
+fn tokens_for(names: [Str]) -> Text { names.map(name => "{name}:{token_of(name)}").join(",") }
+
 fn with_shard(scenario: fn()) {
-  scenarios.run(main, settings: ["--listen", "127.0.0.1:8090", "--data", "data"], scenario)
+  settings: List<Text> = [
+    "--listen",
+    "127.0.0.1:8090",
+    "--data",
+    "data",
+    "EDITOR_TOKENS={tokens_for(["ed"])}",
+    "COORDINATOR_TOKENS={tokens_for(["cora"])}",
+    "PEER_TOKENS={tokens_for(["here", "north", "south"])}",
+  ]
+
+  scenarios.run(main, settings: settings.map(setting => setting[..]), scenario)
 }
 
-// Sends a request on the named connection, which stays open. Returns the reply, which is empty if
-// there wasn't one.
-fn send(connection: Str, request: Str) -> Text {
-  write_bytes(connection, "{request}\n", 10s).bytes().utf8_lossy().trim_end()
+// Sends lines on the named connection, which stays open. Returns the reply, which is empty if there
+// wasn't one.
+fn send(connection: Str, lines: Str) -> Text {
+  write_bytes(connection, "{lines}\n", 10s).bytes().utf8_lossy().trim_end()
+}
+
+// Signs in on a new connection, sends a request and returns its reply.
+fn ask(role: Str, name: Str, request: Str) -> Text {
+  connection = "{name}-{Random.below(1 << 50)}"
+  if send(connection, "AUTH {role} {token_of(name)}") != "OK {name}" { return "" }
+  reply = send(connection, request)
+  close(connection)
+  reply
+}
+
+fn editor(request: Str) -> Text { ask("editor", "ed", request) }
+
+// ## Signing in
+
+test "a connection is closed unless it begins with a role and one of that role's tokens" {
+  with_shard(() => {
+    first_line = each(
+      "PUT 7 aspirin",
+      "AUTH editor",
+      "AUTH editor {token_of("nobody")}",
+      "AUTH editor {token_of("cora")}",
+      "AUTH owner {token_of("ed")}",
+    )
+    reply = write_bytes("stranger", "{first_line}\nPUT 7 aspirin\n", 10s)
+    expect reply.bytes() == "ERR sign_in\n" and reply.is_closed()
+    expect editor("PUT 8 aspirin") == "OK 1"
+  })
+}
+
+test "each request is refused to the roles that it isn't for" {
+  with_shard(() => {
+    requests = [("editor", "PUT 7 aspirin")]
+
+    for (role, name) in [("editor", "ed"), ("coordinator", "cora"), ("peer", "north")] {
+      for (allowed, request) in requests {
+        expect (ask(role, name, request) == "ERR forbidden") == (role != allowed)
+      }
+    }
+  })
 }
 
 // ## Articles
 
 test "each edit makes a revision, which survives a power failure" {
   with_shard(() => {
-    expect send("before", "PUT 7 aspirin") == "OK 1"
-    expect send("before", "PUT 7 aspirin") == "OK 1"
-    expect send("before", "PUT 7 warfarin") == "OK 2"
+    expect editor("PUT 7 aspirin") == "OK 1"
+    expect editor("PUT 7 aspirin") == "OK 1"
+    expect editor("PUT 7 warfarin") == "OK 2"
 
     power_loss()
     start([])
-    expect send("after", "PUT 7 warfarin") == "OK 2"
-    expect send("after", "PUT 8 warfarin") == "OK 3"
+    expect editor("PUT 7 warfarin") == "OK 2"
+    expect editor("PUT 8 warfarin") == "OK 3"
   })
 }
 
 test "an edit that can't be saved isn't confirmed" {
   with_shard(() => {
     set_disk_fault(:full)
-    expect send("first", "PUT 7 aspirin") == "ERR full"
+    expect editor("PUT 7 aspirin") == "ERR full"
     set_disk_fault(:ok)
-    expect send("second", "PUT 8 aspirin") == "OK 1"
+    expect editor("PUT 8 aspirin") == "OK 1"
   })
 }
 
 test "a bad line closes the connection, and the lines after it aren't run" {
   with_shard(() => {
     (line, refusal) = each(("HELLO", "syntax"), ("PUT 7 {"a".repeat(64 << 10)}", "too_long"))
+    expect send("first", "AUTH editor {token_of("ed")}") == "OK ed"
     reply = write_bytes("first", "{line}\nPUT 7 aspirin\n", 10s)
     expect reply.bytes() == "ERR {refusal}\n" and reply.is_closed()
-    expect send("second", "PUT 8 aspirin") == "OK 1"
+    expect editor("PUT 8 aspirin") == "OK 1"
   })
 }

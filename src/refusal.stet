@@ -3,6 +3,8 @@
 // The connection is closed if what follows on it might not be requests, or might depend on a write
 // that wasn't saved.
 pub table Refusal | closes_connection: Bool {
+  sign_in         | true  // The first line wasn't AUTH with a role and one of its tokens.
+  forbidden       | true  // The caller's role can't make this request.
   syntax          | true  // The line isn't a request.
   too_long        | true  // The line is over the size limit.
   full            | true  // There's no room, and nothing was changed.

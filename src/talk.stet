@@ -1,10 +1,12 @@
-// Handles one connection: it reads each request, and sends the reply.
+// Handles one connection: it signs the caller in, and then reads each request and sends the reply.
 import net
 import server/listener
+import ./access { Caller }
 import ./commands
 import ./protocol
 import ./refusal { Refusal }
 
+const max_sign_in_size = 1 << 10
 const max_line_size = 64 << 10
 
 pub const options: listener.Options = listener.Options {
@@ -15,10 +17,17 @@ pub const options: listener.Options = listener.Options {
   memory_per_connection: 4 * max_line_size,
 }
 
-pub fn handle_connection(edit connection: listener.Connection) {
+pub fn handle_connection(edit connection: listener.Connection, tokens: access.Tokens) {
+  connection.mark_idle()
+  first_line = connection.read_line(max_sign_in_size)
+  caller = access.sign_in(connection.socket, first_line, tokens) catch refusal {
+    return connection.send("ERR {refusal.name}\n")
+  }
+
+  connection.send("OK {caller.name}\n")
   loop {
     connection.mark_idle()  // A shutdown doesn't wait for a connection that is between requests.
-    reply = answer_request(edit connection) catch Refusal(refusal) {
+    reply = answer_request(edit connection, caller) catch Refusal(refusal) {
       if refusal.closes_connection { return connection.send("ERR {refusal.name}\n") }
       "ERR {refusal.name}"
     }
@@ -27,8 +36,9 @@ pub fn handle_connection(edit connection: listener.Connection) {
   }
 }
 
-fn answer_request(edit connection: listener.Connection) -> Text {
+fn answer_request(edit connection: listener.Connection, caller: Caller) -> Text {
   request = protocol.parse(connection.read_line(max_line_size)) else fail Refusal.syntax
+  if not caller.may_make(request) { fail Refusal.forbidden }
   commands.run(request)
 }
 

@@ -39,6 +39,6 @@ pub fn sign_in(socket: net.Conn, line: [u8], tokens: Tokens) -> Caller {
 
 pub fn Caller.may_make(self, request: Request) -> Bool {
   match request {
-    :put(_, _) => @role is :editor
+    :put(_, _) | :delete(_) => @role is :editor
   }
 }

@@ -1,6 +1,7 @@
 // This shard's own articles. Each edit makes a new revision, and an article's earlier versions are
 // kept, so that the articles can be read as they were at an earlier revision.
 import server/store
+import ./words
 
 // The numbers in the protocol stop here, so that a client can hold them in a double.
 pub const max_number = (1 << 53) - 1
@@ -16,12 +17,37 @@ const no_end = max_number + 1
 // The article, and the revision that added this version of it.
 pub type VersionKey = (ArticleId, Revision)
 
-// `until` is the first revision that doesn't have this version.
-data Version { text: Text, until: Int = no_end }
+// How many words an article has. A line of the protocol can't hold more.
+pub type Length = Int where 0 <= it <= 1_000_000
+
+// `words` has the text's words with a space between them, so a later release of Unicode can't
+// change them. `until` is the first revision that doesn't have this version.
+data Version { words: Text, until: Int = no_end }
+
+// `postings` is the inverted index. Its key is a word, the version's `until`, how often the version
+// has the word, and its length, which is all that a search needs, so a search reads no rows.
+// `until` counts the current versions, and adds up their lengths.
+data VersionIndexes { postings: store.Index<(Text, Int, Int, Int)>, until: store.Index<Int> }
+
+VersionIndexes is store.Indexes<VersionKey, Version> {
+  fn add_keys(edit self, _key: VersionKey, version: Version) {
+    var counts = Map<Text, Int>(), length: Size = 0
+    for word in version.words.words() {
+      counts.increment(word)
+      length += 1
+    }
+
+    for word, count in counts { @postings.add((word, version.until, count, length)) }
+    @until.add_amount(version.until, length)
+  }
+}
+
+// An article that has a word, and how many times.
+pub data Posting { article: ArticleId, occurrences: Length, length: Length }
 
 pub type Articles {
   pub readonly revision: Revision = 0,
-  versions: store.Table<VersionKey, Version> = store.Table(),
+  versions: store.Table<VersionKey, Version, store.InMemory, VersionIndexes> = store.Table(),
 }
 
 pub Articles is store.Tables
@@ -30,12 +56,20 @@ pub fn Articles.new() -> Articles { Articles {} }
 
 // Adds an article, or replaces its text.
 pub fn Articles.put(edit self, article: ArticleId, text: Str) {
+  new_version = Version { words: words.words_of(text).join(" ") }
   current = @current_version(article)
-  if current is some((_, version)) and version.text == text { return }
+  if current is some((_, version)) and version == new_version { return }
 
   @revision += 1
   if current is some((key, _)) { @end_version(key) }
-  @versions.insert((article, @revision), Version { text })
+  @versions.insert((article, @revision), new_version)
+}
+
+// Does nothing if there's no such article.
+pub fn Articles.delete(edit self, article: ArticleId) {
+  (key, _) = @current_version(article) else return
+  @revision += 1
+  @end_version(key)
 }
 
 fn Articles.current_version(self, article: ArticleId) -> (VersionKey, Version)? {
@@ -50,4 +84,16 @@ fn Articles.end_version(edit self, key: VersionKey) {
   if not @versions.update(key, version => { version.until = until }) {
     panic("the version was just found")
   }
+}
+
+// Returns the articles that had this word at that revision.
+pub fn Articles.postings(self, word: Str, revision: Revision) -> List<Posting> {
+  var postings = List<Posting>()
+  for row in @versions.all_by(it => it.postings).under(word).after((word, revision)) {
+    (article, added) = row.key()
+    (_, _, occurrences, length) = row.walk_key()
+    if added <= revision { postings.push(Posting { article, occurrences, length }) }
+  }
+
+  postings
 }

@@ -13,6 +13,10 @@ pub fn run(request: Request) -> Text {
       state.articles.put(article, text)
       "OK {state.articles.revision}"
     })
+    :delete(article) => change(state => {
+      state.articles.delete(article)
+      "OK {state.articles.revision}"
+    })
   }
 }
 

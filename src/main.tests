@@ -57,7 +57,7 @@ test "a connection is closed unless it begins with a role and one of that role's
 
 test "each request is refused to the roles that it isn't for" {
   with_shard(() => {
-    requests = [("editor", "PUT 7 aspirin")]
+    requests = [("editor", "PUT 7 aspirin"), ("editor", "DELETE 7")]
 
     for (role, name) in [("editor", "ed"), ("coordinator", "cora"), ("peer", "north")] {
       for (allowed, request) in requests {
@@ -79,6 +79,8 @@ test "each edit makes a revision, which survives a power failure" {
     start([])
     expect editor("PUT 7 warfarin") == "OK 2"
     expect editor("PUT 8 warfarin") == "OK 3"
+    expect editor("DELETE 7") == "OK 4"
+    expect editor("DELETE 7") == "OK 4"
   })
 }
 

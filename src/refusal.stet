@@ -6,7 +6,8 @@ pub table Refusal | closes_connection: Bool {
   sign_in         | true  // The first line wasn't AUTH with a role and one of its tokens.
   forbidden       | true  // The caller's role can't make this request.
   syntax          | true  // The line isn't a request.
-  too_long        | true  // The line is over the size limit.
+  bad_summary     | true  // A summary's words or counts are malformed, or impossible.
+  too_long        | true  // A line or a summary is over its size limit.
   full            | true  // There's no room, and nothing was changed.
   down            | true  // The request couldn't be finished. A write may or may not have been saved.
 }

@@ -40,5 +40,7 @@ pub fn sign_in(socket: net.Conn, line: [u8], tokens: Tokens) -> Caller {
 pub fn Caller.may_make(self, request: Request) -> Bool {
   match request {
     :put(_, _) | :delete(_) => @role is :editor
+    :summary(_) => @role is :peer
+    :shards => @role is :peer | :coordinator
   }
 }

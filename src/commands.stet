@@ -1,13 +1,16 @@
 // Carries out requests. A write gets its reply only once it's on disk, and a read sees only what's
 // on disk.
 import error
+import server/listener
 import server/rules
+import ./access { Caller }
 import ./protocol { Request }
 import ./refusal { Refusal }
 import ./state { database, State }
+import ./statistics { Name, Source, Statistics }
 
 // Returns the reply, without its last newline.
-pub fn run(request: Request) -> Text {
+pub fn run(edit connection: listener.Connection, caller: Caller, request: Request) -> Text {
   match request {
     :put(article, text) => change(state => {
       state.articles.put(article, text)
@@ -17,7 +20,22 @@ pub fn run(request: Request) -> Text {
       state.articles.delete(article)
       "OK {state.articles.revision}"
     })
+    :summary(header) => {
+      // A peer's token says who it is, so it can't send a summary for another.
+      shard = Name.of(caller.name) else fail Refusal.forbidden
+      summary = Frozen.of(protocol.read_summary(edit connection, header))
+      change(state => state.statistics.accept(Source { shard, number: header.number }, summary))
+      "OK"
+    }
+    :shards => list_shards(database.state().statistics)
   }
+}
+
+fn list_shards(statistics: Statistics) -> Text {
+  protocol.listing(statistics.newest_sources().map(source => {
+    summary = statistics.summary(source)
+    "{source.label()} {summary.articles} {summary.total_length} {summary.digest}"
+  }))
 }
 
 // Saves all of the edits that `apply` makes, or none if it fails.

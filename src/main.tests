@@ -1,4 +1,5 @@
 // These tests run the real main on a simulated network, disk and clock.
+import tasks
 import server/scenarios { close, power_loss, set_disk_fault, start, write_bytes }
 
 with scenarios
@@ -38,6 +39,15 @@ fn ask(role: Str, name: Str, request: Str) -> Text {
 
 fn editor(request: Str) -> Text { ask("editor", "ed", request) }
 
+fn coordinator(request: Str) -> Text { ask("coordinator", "cora", request) }
+
+fn peer(name: Str, request: Str) -> Text { ask("peer", name, request) }
+
+// The reply to SHARDS, without its first line and its digests.
+fn shards() -> List<Text> {
+  coordinator("SHARDS").lines()[1..].map(line => copy line.cut_last(' ').0)
+}
+
 // ## Signing in
 
 test "a connection is closed unless it begins with a role and one of that role's tokens" {
@@ -57,11 +67,16 @@ test "a connection is closed unless it begins with a role and one of that role's
 
 test "each request is refused to the roles that it isn't for" {
   with_shard(() => {
-    requests = [("editor", "PUT 7 aspirin"), ("editor", "DELETE 7")]
+    requests = [
+      ("editor", "PUT 7 aspirin"),
+      ("editor", "DELETE 7"),
+      ("peer", "SUMMARY 1 0 0\nEND"),
+      ("peer coordinator", "SHARDS"),
+    ]
 
     for (role, name) in [("editor", "ed"), ("coordinator", "cora"), ("peer", "north")] {
       for (allowed, request) in requests {
-        expect (ask(role, name, request) == "ERR forbidden") == (role != allowed)
+        expect (ask(role, name, request) == "ERR forbidden") == not allowed.contains(role)
       }
     }
   })
@@ -100,5 +115,51 @@ test "a bad line closes the connection, and the lines after it aren't run" {
     reply = write_bytes("first", "{line}\nPUT 7 aspirin\n", 10s)
     expect reply.bytes() == "ERR {refusal}\n" and reply.is_closed()
     expect editor("PUT 8 aspirin") == "OK 1"
+  })
+}
+
+// ## Peers' summaries
+
+test "a newer summary replaces the older one, and a late or repeated one changes nothing" {
+  with_shard(() => {
+    expect peer("north", "SUMMARY 4 10 90\naspirin 3\nEND") == "OK"
+    expect peer("south", "SUMMARY 1 5 50\naspirin 5\nEND") == "OK"
+    expect peer("north", "SUMMARY 9 8 70\nwarfarin 2\nEND") == "OK"
+    expect shards() == ["north:9 8 70", "south:1 5 50"]
+
+    before = coordinator("SHARDS")
+    expect peer("north", "SUMMARY 9 8 70\nwarfarin 2\nEND") == "OK"
+    expect peer("north", "SUMMARY 9 8 70\nwarfarin 1\nEND") == "ERR conflict"
+    expect peer("north", "SUMMARY 4 10 90\naspirin 3\nEND") == "ERR stale"
+    expect coordinator("SHARDS") == before
+  })
+}
+
+test "no part of a bad or unfinished summary is used" {
+  with_shard(() => {
+    expect peer("north", "SUMMARY 1 10 90\naspirin 3\nEND") == "OK"
+    expect peer("north", "SUMMARY 2 10 90\naspirin 3\nwarfarin 11\nEND") == "ERR bad_summary"
+    expect peer("north", "SUMMARY 3 10 90\naspirin 3") == ""
+    expect shards() == ["north:1 10 90"]
+  })
+}
+
+test "of summaries that arrive at once, the newest is kept" {
+  with_shard(() => {
+    replies = simulate(only: [], () => {
+      tasks.map([2, 3, 1], n => peer("north", "SUMMARY {n} {n} 9\naspirin 1\nEND"))
+    })
+
+    expect replies[1] == "OK" and replies.all(reply => reply == "OK" or reply == "ERR stale")
+    expect shards() == ["north:3 3 9"]
+  })
+}
+
+test "whatever fails, a summary is replaced whole or not at all, and a confirmed one is kept" {
+  with_shard(() => {
+    expect peer("north", "SUMMARY 1 10 90\naspirin 3\nEND") == "OK"
+    reply = simulate(() => peer("north", "SUMMARY 2 8 70\nwarfarin 2\nEND"))
+    held = shards()
+    expect held == ["north:2 8 70"] or (held == ["north:1 10 90"] and reply != "OK")
   })
 }

@@ -1,21 +1,49 @@
-// Parses a line into a request.
-import ./articles { ArticleId }
+// Parses requests. Each is one line, except that a summary's words follow on lines of their own.
+import server/listener
+import ./articles { ArticleId, Revision }
+import ./summary { ArticleCount, Builder, Summary, TotalLength }
 
-pub type Request = put(ArticleId, text: Text) | delete(ArticleId)
+pub const max_line_size = 64 << 10
+
+pub data SummaryHeader { number: Revision, articles: ArticleCount, total_length: TotalLength }
+
+pub type Request = put(ArticleId, text: Text) | delete(ArticleId) | summary(SummaryHeader) | shards
 
 pub fn parse(line: [u8]) -> Request? {
-  (command, rest) = (try line.utf8()).cut(' ')
-  match command {
-    "PUT" => {
-      (article, text) = (try rest).cut(' ')
-      :put(try parse_article(article), try text)
-    }
-    "DELETE" => :delete(try parse_article(try rest))
+  text = try line.utf8()
+  if text.strip_prefix("PUT ") is some(rest) {
+    (article, abstract) = rest.cut(' ')
+    return :put(try parse_article(article), try abstract)
+  }
+
+  match text.words().list() {
+    ["DELETE", article] => :delete(try parse_article(article))
+    ["SUMMARY", number, article_count, total_length] => :summary(SummaryHeader {
+      number: try parse_revision(number),
+      articles: try ArticleCount.of(try article_count.parse_digits(10)),
+      total_length: try TotalLength.of(try total_length.parse_digits(10)),
+    })
+    ["SHARDS"] => :shards
     else => none
   }
 }
 
 fn parse_article(text: Str) -> ArticleId? { ArticleId.of(try text.parse_digits(10)) }
+
+fn parse_revision(text: Str) -> Revision? { Revision.of(try text.parse_digits(10)) }
+
+// Reads the lines that follow a summary's header. END can't be a word, since it's in capitals.
+pub fn read_summary(edit connection: listener.Connection, header: SummaryHeader) -> Summary {
+  var builder = Builder(header.articles, header.total_length)
+  loop {
+    line = connection.read_line(max_line_size)
+    if line == "END" { return builder.finish() }
+    builder.add_line(line)
+  }
+}
+
+// A reply of several lines says how many follow its first.
+pub fn listing(lines: [Text]) -> Text { "OK {lines.size}" + lines.map(line => "\n{line}").join("") }
 
 test parse {
   "PUT 7 two  words"          => :put(7, "two  words")
@@ -27,4 +55,6 @@ test parse {
   "PUT 9007199254740992 text" => none
   "put 7 text"                => none
   ""                          => none
+  "SUMMARY 1 2 3"             => :summary(SummaryHeader { number: 1, articles: 2, total_length: 3 })
+  "SUMMARY 1 10000000001 3"   => none
 }

@@ -8,6 +8,8 @@ pub table Refusal | closes_connection: Bool {
   syntax          | true  // The line isn't a request.
   bad_summary     | true  // A summary's words or counts are malformed, or impossible.
   too_long        | true  // A line or a summary is over its size limit.
+  stale           | false  // The shard has a newer summary than that.
+  conflict        | false  // That number already stands for something else.
   full            | true  // There's no room, and nothing was changed.
   down            | true  // The request couldn't be finished. A write may or may not have been saved.
 }

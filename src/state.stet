@@ -2,8 +2,9 @@
 import server/saved_state
 import server/store
 import ./articles { Articles }
+import ./statistics { Statistics }
 
-pub type State { pub articles: Articles = Articles() }
+pub type State { pub articles: Articles = Articles(), pub statistics: Statistics = Statistics() }
 
 pub State is store.Tables
 

@@ -3,11 +3,10 @@ import net
 import server/listener
 import ./access { Caller }
 import ./commands
-import ./protocol
+import ./protocol { max_line_size }
 import ./refusal { Refusal }
 
 const max_sign_in_size = 1 << 10
-const max_line_size = 64 << 10
 
 pub const options: listener.Options = listener.Options {
   idle_timeout: 5m,
@@ -39,7 +38,7 @@ pub fn handle_connection(edit connection: listener.Connection, tokens: access.To
 fn answer_request(edit connection: listener.Connection, caller: Caller) -> Text {
   request = protocol.parse(connection.read_line(max_line_size)) else fail Refusal.syntax
   if not caller.may_make(request) { fail Refusal.forbidden }
-  commands.run(request)
+  commands.run(edit connection, caller, request)
 }
 
 pub fn send_goodbye(socket: net.Conn, reason: listener.EndReason) {

@@ -1,6 +1,7 @@
 // This shard's own articles. Each edit makes a new revision, and an article's earlier versions are
 // kept, so that the articles can be read as they were at an earlier revision.
 import server/store
+import ./summary { Builder, Summary }
 import ./words
 
 // The numbers in the protocol stop here, so that a client can hold them in a double.
@@ -96,4 +97,17 @@ pub fn Articles.postings(self, word: Str, revision: Revision) -> List<Posting> {
   }
 
   postings
+}
+
+// Describes the current revision. It reads one index entry for each word, and no rows.
+pub fn Articles.summarize(self) -> Summary {
+  var word = ""
+  var builder =
+    Builder(@versions.count_by(it => it.until, no_end), @versions.sum_by(it => it.until, no_end))
+  loop {
+    var later_words = @versions.all_by(it => it.postings).after(word)
+    word = (later_words.next() else return builder.finish()).walk_key().0
+    count = @versions.all_by(it => it.postings).under((word, no_end)).count()
+    if count > 0 { builder.add(word, count) }
+  }
 }

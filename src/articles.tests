@@ -19,3 +19,19 @@ test "the articles can be read as they were at each revision" {
   expect articles.found("warfarin", 2) == []
   expect articles.found("warfarin", 3) == ["7: 1 of 1"]
 }
+
+test "a summary counts each current article once for each word that it has" {
+  var articles = Articles()
+  expect articles.summarize().articles == 0
+
+  articles.put(1, "p53 p53 P5 β")
+  articles.put(2, "replaced p53")
+  articles.put(2, "p53 z")
+  articles.put(3, "deleted p5")
+  articles.delete(3)
+  articles.put(4, "")
+
+  summary = articles.summarize()
+  expect summary.articles == 3 and summary.total_length == 6
+  expect summary.listing == "p5 1\np53 2\nz 1\nβ 1\n"
+}

@@ -1,5 +1,6 @@
 // Carries out requests. A write gets its reply only once it's on disk, and a read sees only what's
 // on disk.
+import cores
 import error
 import server/listener
 import server/rules
@@ -23,12 +24,32 @@ pub fn run(edit connection: listener.Connection, caller: Caller, request: Reques
     :summary(header) => {
       // A peer's token says who it is, so it can't send a summary for another.
       shard = Name.of(caller.name) else fail Refusal.forbidden
+      if shard == database.state().own_name() { fail Refusal.forbidden }
       summary = Frozen.of(protocol.read_summary(edit connection, header))
       change(state => state.statistics.accept(Source { shard, number: header.number }, summary))
       "OK"
     }
+    :publish => "OK {publish().label()}"
     :shards => list_shards(database.state().statistics)
   }
+}
+
+// Summarizes this shard's articles, from a snapshot so that editors needn't wait.
+fn publish() -> Source {
+  snapshot = database.state()
+  source = Source { shard: snapshot.own_name(), number: snapshot.articles.revision }
+  if snapshot.statistics.newest_of(source.shard) == source { return source }
+
+  summary = cores.compute(() => Frozen.of(snapshot.articles.summarize())) else fail Refusal.down
+  change(state => {
+    // Another coordinator may have published a later revision in the meantime.
+    if state.statistics.newest_of(source.shard) is some(newest) and newest.number > source.number {
+      return newest
+    }
+
+    state.statistics.accept(source, summary)
+    source
+  })
 }
 
 fn list_shards(statistics: Statistics) -> Text {

@@ -1,4 +1,4 @@
-// shard --listen HOST:PORT --data DIR
+// shard --name NAME --listen HOST:PORT --data DIR
 //
 // One shard of a literature index. README.md describes the protocol.
 
@@ -6,15 +6,31 @@ import cli
 import net
 import system
 import tasks
+import server/config
 import server/listener
+import server/rules
 import server/saved_state
 import ./access
 import ./state { database }
+import ./statistics { Name }
 import ./talk
 
 data Options is cli.Cli {
+  name: Name,           // what peers and coordinators call this shard
   listen: net.Address,  // where clients connect
   data: cli.File,       // the folder that holds this shard's data
+}
+
+// Saved editions refer to the shard by its name, so a data folder keeps the first that it's given.
+fn claim_data(name: Name) {
+  if not database.state().is_named() {
+    database.change(rules.no_caller(), (state, _) => state.set_name(name))
+  }
+
+  owner = database.state().own_name()
+  if owner != name {
+    fail config.exit_error(2, "--data belongs to the shard {owner}")
+  }
 }
 
 fn serve(address: net.Address, tokens: access.Tokens) {
@@ -36,6 +52,7 @@ fn main() {
   options = cli.read<Options>("shard")
   tokens = access.tokens_from_env()
   with saved_state.Store = database.open_in(options.data.path()) {
+    claim_data(options.name)
     database.upkeep().run(() => serve(options.listen, tokens))
   }
 }

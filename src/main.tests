@@ -1,6 +1,8 @@
 // These tests run the real main on a simulated network, disk and clock.
 import tasks
-import server/scenarios { close, power_loss, set_disk_fault, start, write_bytes }
+import server/scenarios {
+  close, power_loss, set_disk_fault, start, start_command, wait, write_bytes,
+}
 
 with scenarios
 
@@ -8,18 +10,17 @@ fn token_of(name: Str) -> Text { "the-secret-token-of-{name}" }
 
 fn tokens_for(names: [Str]) -> Text { names.map(name => "{name}:{token_of(name)}").join(",") }
 
-fn with_shard(scenario: fn()) {
-  settings: List<Text> = [
-    "--listen",
-    "127.0.0.1:8090",
-    "--data",
-    "data",
+fn tokens() -> List<Text> {
+  [
     "EDITOR_TOKENS={tokens_for(["ed"])}",
     "COORDINATOR_TOKENS={tokens_for(["cora"])}",
     "PEER_TOKENS={tokens_for(["here", "north", "south"])}",
   ]
+}
 
-  scenarios.run(main, settings: settings.map(setting => setting[..]), scenario)
+fn with_shard(scenario: fn()) {
+  flags: List<Text> = ["--name", "here", "--listen", "127.0.0.1:8090", "--data", "data"]
+  scenarios.run(main, settings: flags + tokens(), scenario)
 }
 
 // Sends lines on the named connection, which stays open. Returns the reply, which is empty if there
@@ -71,6 +72,7 @@ test "each request is refused to the roles that it isn't for" {
       ("editor", "PUT 7 aspirin"),
       ("editor", "DELETE 7"),
       ("peer", "SUMMARY 1 0 0\nEND"),
+      ("coordinator", "PUBLISH"),
       ("peer coordinator", "SHARDS"),
     ]
 
@@ -161,5 +163,46 @@ test "whatever fails, a summary is replaced whole or not at all, and a confirmed
     reply = simulate(() => peer("north", "SUMMARY 2 8 70\nwarfarin 2\nEND"))
     held = shards()
     expect held == ["north:2 8 70"] or (held == ["north:1 10 90"] and reply != "OK")
+  })
+}
+
+// ## This shard's summary
+
+test "a shard's own summary is numbered by its revision, and replaces its older one" {
+  with_shard(() => {
+    expect coordinator("PUBLISH") == "OK here:0"
+    expect editor("PUT 7 aspirin and aspirin\nPUT 8 warfarin") == "OK 1\nOK 2"
+    expect shards() == ["here:0 0 0"]
+    expect coordinator("PUBLISH\nPUBLISH") == "OK here:2\nOK here:2"
+    expect shards() == ["here:2 2 4"]
+  })
+}
+
+test "a peer can't speak for this shard" {
+  with_shard(() => {
+    expect peer("here", "SUMMARY 5 0 0\nEND") == "ERR forbidden"
+    expect shards() == []
+  })
+}
+
+test "each publication covers the edits that were confirmed before it" {
+  with_shard(() => {
+    simulate(only: [], () => tasks.map_index(3, i => {
+      revision = editor("PUT {i + 1} aspirin").strip_prefix("OK ")?.to_int() else panic("refused")
+      expect coordinator("PUBLISH").strip_prefix("OK here:")?.to_int() is some(n) and n >= revision
+    }))
+
+    expect shards() == ["here:3 3 3"]
+  })
+}
+
+test "a data folder can't be used under another name" {
+  scenarios.run(main, autostart: false, settings: tokens(), () => {
+    first = start_command("--name here --listen 127.0.0.1:8090 --data data")
+    wait(1s)
+    first.signal(:term)
+    expect first.wait_for_exit(20s) == 0
+    second = start_command("--name there --listen 127.0.0.1:8090 --data data")
+    expect second.wait_for_exit(20s) == 2
   })
 }

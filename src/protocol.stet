@@ -7,7 +7,12 @@ pub const max_line_size = 64 << 10
 
 pub data SummaryHeader { number: Revision, articles: ArticleCount, total_length: TotalLength }
 
-pub type Request = put(ArticleId, text: Text) | delete(ArticleId) | summary(SummaryHeader) | shards
+pub type Request =
+  | put(ArticleId, text: Text)
+  | delete(ArticleId)
+  | summary(SummaryHeader)
+  | publish
+  | shards
 
 pub fn parse(line: [u8]) -> Request? {
   text = try line.utf8()
@@ -23,6 +28,7 @@ pub fn parse(line: [u8]) -> Request? {
       articles: try ArticleCount.of(try article_count.parse_digits(10)),
       total_length: try TotalLength.of(try total_length.parse_digits(10)),
     })
+    ["PUBLISH"] => :publish
     ["SHARDS"] => :shards
     else => none
   }

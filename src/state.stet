@@ -2,9 +2,14 @@
 import server/saved_state
 import server/store
 import ./articles { Articles }
-import ./statistics { Statistics }
+import ./statistics { Name, Statistics }
 
-pub type State { pub articles: Articles = Articles(), pub statistics: Statistics = Statistics() }
+// This shard's own summaries are in `statistics` beside its peers', under `name`.
+pub type State {
+  name: Name? = none,
+  pub articles: Articles = Articles(),
+  pub statistics: Statistics = Statistics(),
+}
 
 pub State is store.Tables
 
@@ -18,3 +23,13 @@ pub State is saved_state.Stored {
     )
   }
 }
+
+pub fn State.is_named(self) -> Bool { @name is not none }
+
+pub fn State.set_name(edit self, name: Name) {
+  require not @is_named()
+
+  @name = name
+}
+
+pub fn State.own_name(self) -> Name { @name else panic("main names the shard before it serves") }

@@ -59,6 +59,10 @@ pub fn Statistics.accept(edit self, source: Source, summary: Frozen<Summary>) {
   @summaries.put(source.key(), summary)
 }
 
+pub fn Statistics.newest_of(self, shard: Name) -> Source? {
+  Source { shard, number: try @newest.get(shard) }
+}
+
 // In order of the shards' names.
 pub fn Statistics.newest_sources(self) -> List<Source> {
   @newest.all().map(row => Source { shard: row.key(), number: row.value() })

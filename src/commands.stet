@@ -31,6 +31,20 @@ pub fn run(edit connection: listener.Connection, caller: Caller, request: Reques
     }
     :publish => "OK {publish().label()}"
     :shards => list_shards(database.state().statistics)
+    :forget(shard) => change(state => {
+      if shard == state.own_name() { fail Refusal.own_shard }
+      state.statistics.forget(shard)
+      "OK"
+    })
+    :edition(name, sources) => change(state => {
+      if not sources.any(source => source.shard == state.own_name()) { fail Refusal.own_shard }
+      "OK {state.statistics.make_edition(name, sources).fingerprint}"
+    })
+    :editions => list_editions(database.state().statistics)
+    :drop(name) => change(state => {
+      state.statistics.drop_edition(name)
+      "OK"
+    })
   }
 }
 
@@ -56,6 +70,12 @@ fn list_shards(statistics: Statistics) -> Text {
   protocol.listing(statistics.newest_sources().map(source => {
     summary = statistics.summary(source)
     "{source.label()} {summary.articles} {summary.total_length} {summary.digest}"
+  }))
+}
+
+fn list_editions(statistics: Statistics) -> Text {
+  protocol.listing(statistics.all_editions().map(((name, edition)) => {
+    "{name} {edition.fingerprint} {edition.sources.map(source => source.label()).join(" ")}"
   }))
 }
 

@@ -1,7 +1,7 @@
 // These tests run the real main on a simulated network, disk and clock.
 import tasks
 import server/scenarios {
-  close, power_loss, set_disk_fault, start, start_command, wait, write_bytes,
+  close, power_loss, set_disk_fault, start, start_command, stored_rows, wait, write_bytes,
 }
 
 with scenarios
@@ -73,6 +73,10 @@ test "each request is refused to the roles that it isn't for" {
       ("editor", "DELETE 7"),
       ("peer", "SUMMARY 1 0 0\nEND"),
       ("coordinator", "PUBLISH"),
+      ("coordinator", "FORGET south"),
+      ("coordinator", "EDITION e here:0"),
+      ("coordinator", "EDITIONS"),
+      ("coordinator", "DROP e"),
       ("peer coordinator", "SHARDS"),
     ]
 
@@ -204,5 +208,75 @@ test "a data folder can't be used under another name" {
     expect first.wait_for_exit(20s) == 0
     second = start_command("--name there --listen 127.0.0.1:8090 --data data")
     expect second.wait_for_exit(20s) == 2
+  })
+}
+
+// ## Editions
+
+// Makes an edition, and returns its fingerprint.
+fn edition(name_and_sources: Str) -> Text {
+  reply = coordinator("EDITION {name_and_sources}")
+  expect reply.starts_with("OK ")
+  reply[3..]
+}
+
+test "an edition is made from this shard's newest summary and those of its peers" {
+  with_shard(() => {
+    expect coordinator("EDITION e here:0") == "ERR not_received"
+    expect coordinator("PUBLISH") == "OK here:0"
+    expect peer("north", "SUMMARY 4 10 90\naspirin 3\nEND") == "OK"
+    expect coordinator("EDITION e here:0 north:5") == "ERR not_received"
+    expect coordinator("EDITION e here:0 north:3") == "ERR stale"
+    expect coordinator("EDITION e north:4") == "ERR own_shard"
+    expect coordinator("EDITIONS") == "OK 0"
+
+    fingerprint = edition("e north:4 here:0")
+    expect coordinator("EDITIONS") == "OK 1\ne {fingerprint} here:0 north:4"
+    expect edition("same here:0 north:4") == fingerprint
+    expect edition("alone here:0") != fingerprint
+  })
+}
+
+test "an edition's name keeps its meaning until it's dropped" {
+  with_shard(() => {
+    expect coordinator("PUBLISH") == "OK here:0"
+    expect peer("north", "SUMMARY 4 10 90\naspirin 3\nEND") == "OK"
+    fingerprint = edition("e here:0 north:4")
+    expect peer("north", "SUMMARY 5 10 90\naspirin 4\nEND") == "OK"
+    expect edition("e here:0 north:4") == fingerprint
+    expect coordinator("EDITION e here:0 north:5") == "ERR conflict"
+    expect coordinator("EDITION other here:0 north:4") == "ERR stale"
+    expect stored_rows("statistics.summaries").size == 3
+
+    expect coordinator("DROP e\nDROP e") == "OK\nOK"
+    expect stored_rows("statistics.summaries").size == 2
+    expect edition("e here:0 north:5") != fingerprint
+  })
+}
+
+test "a peer that no edition uses can be forgotten, so that its numbers can start again" {
+  with_shard(() => {
+    expect coordinator("PUBLISH") == "OK here:0"
+    expect peer("north", "SUMMARY 4 10 90\naspirin 3\nEND") == "OK"
+    fingerprint = edition("e here:0 north:4")
+    expect peer("north", "SUMMARY 5 10 90\naspirin 3\nEND") == "OK"
+    expect coordinator("FORGET north\nFORGET here") == "ERR in_use\nERR own_shard"
+    expect coordinator("DROP e\nFORGET north") == "OK\nOK"
+    expect shards() == ["here:0 0 0"]
+
+    expect peer("north", "SUMMARY 4 10 90\naspirin 2\nEND") == "OK"
+    expect edition("e here:0 north:4") != fingerprint
+  })
+}
+
+test "of two coordinators that want one name for different editions, only one gets it" {
+  with_shard(() => {
+    expect coordinator("PUBLISH") == "OK here:0"
+    expect peer("north", "SUMMARY 4 0 0\nEND") == "OK"
+    replies = simulate(only: [], () => {
+      tasks.map(["here:0", "here:0 north:4"], sources => coordinator("EDITION e {sources}"))
+    }).sorted()
+
+    expect replies[0] == "ERR conflict" and replies[1].starts_with("OK ")
   })
 }

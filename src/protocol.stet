@@ -1,6 +1,7 @@
 // Parses requests. Each is one line, except that a summary's words follow on lines of their own.
 import server/listener
 import ./articles { ArticleId, Revision }
+import ./statistics { Name, Source, Sources }
 import ./summary { ArticleCount, Builder, Summary, TotalLength }
 
 pub const max_line_size = 64 << 10
@@ -13,6 +14,10 @@ pub type Request =
   | summary(SummaryHeader)
   | publish
   | shards
+  | forget(shard: Name)
+  | edition(Name, Sources)
+  | editions
+  | drop(edition: Name)
 
 pub fn parse(line: [u8]) -> Request? {
   text = try line.utf8()
@@ -21,7 +26,8 @@ pub fn parse(line: [u8]) -> Request? {
     return :put(try parse_article(article), try abstract)
   }
 
-  match text.words().list() {
+  fields = text.words().list()
+  match fields {
     ["DELETE", article] => :delete(try parse_article(article))
     ["SUMMARY", number, article_count, total_length] => :summary(SummaryHeader {
       number: try parse_revision(number),
@@ -30,6 +36,10 @@ pub fn parse(line: [u8]) -> Request? {
     })
     ["PUBLISH"] => :publish
     ["SHARDS"] => :shards
+    ["FORGET", shard] => :forget(try Name.of(shard))
+    ["EDITION", name, ..] => :edition(try Name.of(name), try parse_sources(fields[2..]))
+    ["EDITIONS"] => :editions
+    ["DROP", name] => :drop(try Name.of(name))
     else => none
   }
 }
@@ -37,6 +47,17 @@ pub fn parse(line: [u8]) -> Request? {
 fn parse_article(text: Str) -> ArticleId? { ArticleId.of(try text.parse_digits(10)) }
 
 fn parse_revision(text: Str) -> Revision? { Revision.of(try text.parse_digits(10)) }
+
+// They may come in any order, but no shard may come twice.
+fn parse_sources(labels: [Str]) -> Sources? {
+  var sources = List<Source>()
+  for label in labels {
+    (shard, number) = label.cut(':')
+    sources.push(Source { shard: try Name.of(shard), number: try parse_revision(try number) })
+  }
+
+  Sources.of(sources.sorted_by(source => source.shard[..]))
+}
 
 // Reads the lines that follow a summary's header. END can't be a word, since it's in capitals.
 pub fn read_summary(edit connection: listener.Connection, header: SummaryHeader) -> Summary {
@@ -59,6 +80,10 @@ test parse {
   "PUT 0 text"                => none
   "PUT -7 text"               => none
   "PUT 9007199254740992 text" => none
+  "EDITION e a:1"             => :edition("e", [Source { shard: "a", number: 1 }])
+  "EDITION e a:1 b:1 a:2"     => none
+  "EDITION e a"               => none
+  "DROP a:b"                  => none
   "put 7 text"                => none
   ""                          => none
   "SUMMARY 1 2 3"             => :summary(SummaryHeader { number: 1, articles: 2, total_length: 3 })

@@ -9,7 +9,11 @@ pub table Refusal | closes_connection: Bool {
   bad_summary     | true  // A summary's words or counts are malformed, or impossible.
   too_long        | true  // A line or a summary is over its size limit.
   stale           | false  // The shard has a newer summary than that.
-  conflict        | false  // That number already stands for something else.
+  conflict        | false  // That number or name already stands for something else.
+  not_received    | false  // A summary that the edition needs hasn't arrived yet.
+  own_shard       | false  // An edition has to include this shard, and it can't forget itself.
+  in_use          | false  // An edition has a summary from that shard.
+  too_many        | false  // An edition has to be dropped first.
   full            | true  // There's no room, and nothing was changed.
   down            | true  // The request couldn't be finished. A write may or may not have been saved.
 }

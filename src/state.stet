@@ -21,6 +21,10 @@ pub State is saved_state.Stored {
       "the revision never goes back",
       after.articles.revision >= before.articles.revision,
     )
+    tx.guard_rule(
+      "an edition's statistics never change",
+      after.statistics.keeps_editions_of(before.statistics),
+    )
   }
 }
 

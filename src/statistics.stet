@@ -1,9 +1,15 @@
-// The summaries that this shard holds. Each is kept whole, under its shard and number, and counts
-// are only added up when they're read, so there's no running total that one could join twice.
+// The summaries that this shard holds, and the editions that combine them. Each summary is kept
+// whole, under its shard and number, and counts are only added up when they're read, so there's no
+// running total that one could join twice.
 import server/store
 import ./articles { Revision }
 import ./refusal { Refusal }
-import ./summary { Summary }
+import ./summary { Summary, digest_of }
+
+// An edition keeps old summaries and articles in memory, so their number is limited.
+const max_editions = 100
+
+pub const max_shards = 256
 
 const name_chars = ascii_set_where(c => c is 'a'..='z' | 'A'..='Z' | '0'..='9' | '-' | '_' | '.')
 
@@ -16,14 +22,25 @@ pub fn Source.label(self) -> Text { "{@shard}:{@number}" }
 
 fn Source.key(self) -> (Name, Revision) { (@shard, @number) }
 
+// One summary from each of some shards, in order of the shards' names.
+pub type Sources = List<Source>
+  where it.size <= max_shards and every i in 1..it.size { it[i - 1].shard < it[i].shard }
+
+// Two shards' scores are comparable if their editions have the same fingerprint.
+pub data Edition { sources: Sources, fingerprint: Text }
+
+// A summary is kept for as long as it's its shard's newest, or an edition has it.
 pub type Statistics {
   newest: store.Table<Name, Revision> = store.Table(),
   summaries: store.Table<(Name, Revision), Frozen<Summary>> = store.Table(),
+  editions: store.Table<Name, Edition> = store.Table(),
 }
 
 pub Statistics is store.Tables
 
 pub fn Statistics.new() -> Statistics { Statistics {} }
+
+// ## Summaries
 
 // Makes this the shard's newest summary. Sending it again changes nothing.
 pub fn Statistics.accept(edit self, source: Source, summary: Frozen<Summary>) {
@@ -45,18 +62,33 @@ pub fn Statistics.accept(edit self, source: Source, summary: Frozen<Summary>) {
     }
   }
 
-  if @newest.get(source.shard) is some(number) {
-    if source.number < number { fail Refusal.stale }
-    if source.number == number {
-      if @summary(source).digest != summary.digest { fail Refusal.conflict }
-      return
-    }
-
-    @summaries.remove((source.shard, number))
+  previous = @newest_of(source.shard)
+  if previous is some(held) and held.number > source.number { fail Refusal.stale }
+  if previous == source {
+    if @summary(source).digest != summary.digest { fail Refusal.conflict }
+    return
   }
 
   @newest.put(source.shard, source.number)
   @summaries.put(source.key(), summary)
+  if previous is some(replaced) { @remove_if_unused(replaced) }
+}
+
+// Forgets a peer that has been retired, or whose numbers have started again.
+pub fn Statistics.forget(edit self, shard: Name) {
+  source = @newest_of(shard) else return
+  if @is_in_edition(listed => listed.shard == shard) { fail Refusal.in_use }
+  @newest.remove(shard)
+  @summaries.remove(source.key())
+}
+
+fn Statistics.is_in_edition(self, matches: fn(Source) -> Bool) -> Bool {
+  @editions.all().values().any(edition => edition.sources.any(matches))
+}
+
+fn Statistics.remove_if_unused(edit self, source: Source) {
+  is_used = @newest_of(source.shard) == source or @is_in_edition(listed => listed == source)
+  if not is_used { @summaries.remove(source.key()) }
 }
 
 pub fn Statistics.newest_of(self, shard: Name) -> Source? {
@@ -68,7 +100,54 @@ pub fn Statistics.newest_sources(self) -> List<Source> {
   @newest.all().map(row => Source { shard: row.key(), number: row.value() })
 }
 
-// The source has to be one that this returned.
+// The source has to be a shard's newest, or in an edition.
 pub fn Statistics.summary(self, source: Source) -> Frozen<Summary> {
   @summaries.get(source.key()) else panic("a summary is kept while anything refers to it")
+}
+
+// ## Editions
+
+// Makes an edition from these summaries, which have to be their shards' newest. Asking again for an
+// edition that exists changes nothing, even if they no longer are.
+pub fn Statistics.make_edition(edit self, name: Name, sources: Sources) -> Edition {
+  // A summary that has been replaced never gets into a new edition.
+  claim if succeeds and not old @editions.has(name) {
+    every source in result.sources { @newest.row(source.shard) == source.number }
+  }
+
+  claim if succeeds { result.sources == sources and @editions.row(name) == result }
+
+  if @editions.get(name) is some(existing) {
+    if existing.sources != sources { fail Refusal.conflict }
+    return existing
+  }
+
+  for source in sources {
+    newest = @newest.get(source.shard) else fail Refusal.not_received
+    if newest < source.number { fail Refusal.not_received }
+    if newest > source.number { fail Refusal.stale }
+  }
+
+  if @editions.size() >= max_editions { fail Refusal.too_many }
+  contents = sources.map(source => "{source.label()} {@summary(source).digest}")
+  edition = Edition { sources, fingerprint: digest_of(contents.join("\n")) }
+  @editions.insert(name, edition)
+  edition
+}
+
+// Does nothing if there's no such edition.
+pub fn Statistics.drop_edition(edit self, name: Name) {
+  edition = @editions.get(name) else return
+  @editions.remove(name)
+  for source in edition.sources { @remove_if_unused(source) }
+}
+
+pub fn Statistics.all_editions(self) -> List<(Name, Edition)> { @editions.all().to_list() }
+
+// Whether a change has left alone everything that the editions are made of.
+pub fn Statistics.keeps_editions_of(self, before: Statistics) -> Bool {
+  @editions.all_changes(before.editions, (_, was, now) => was is none or now is none)
+    and @summaries.all_changes(before.summaries, (key, was, now) => {
+      was is none or (now is none and not @is_in_edition(source => source.key() == key))
+    })
 }

@@ -7,6 +7,7 @@ import server/rules
 import ./access { Caller }
 import ./protocol { Request }
 import ./refusal { Refusal }
+import ./search
 import ./state { database, State }
 import ./statistics { Name, Source, Statistics }
 
@@ -45,6 +46,11 @@ pub fn run(edit connection: listener.Connection, caller: Caller, request: Reques
       state.statistics.drop_edition(name)
       "OK"
     })
+    :search(query) => {
+      snapshot = database.state()
+      answer = cores.compute(() => search.answer(snapshot, query)) else fail Refusal.down
+      protocol.format_answer(answer)
+    }
   }
 }
 

@@ -77,6 +77,7 @@ test "each request is refused to the roles that it isn't for" {
       ("coordinator", "EDITION e here:0"),
       ("coordinator", "EDITIONS"),
       ("coordinator", "DROP e"),
+      ("coordinator", "SEARCH e 1 - aspirin"),
       ("peer coordinator", "SHARDS"),
     ]
 
@@ -278,5 +279,91 @@ test "of two coordinators that want one name for different editions, only one ge
     }).sorted()
 
     expect replies[0] == "ERR conflict" and replies[1].starts_with("OK ")
+  })
+}
+
+// ## Searching
+
+data ShownPage { fingerprint: Text, bound: Text, position: Text, matches: List<Text> }
+
+fn search(edition_name: Str, size: Int, position: Str, text: Str) -> ShownPage {
+  lines =
+    coordinator("SEARCH {edition_name} {size} {position} {text}").lines().map(line => copy line)
+  ["OK", count, fingerprint, bound, next] = lines[0].words().list() else panic("got {lines[0]}")
+  expect count.to_int() == lines.size - 1
+  ShownPage { fingerprint, bound, position: next, matches: copy lines[1..] }
+}
+
+// Makes the edition e, in which aspirin is rare here and common in the north.
+fn load_example() -> Text {
+  expect editor("PUT 1 Aspirin\nPUT 2 warfarin\nPUT 3 warfarin\nPUT 4 heparin")
+    == "OK 1\nOK 2\nOK 3\nOK 4"
+  expect coordinator("PUBLISH") == "OK here:4"
+  expect peer("north", "SUMMARY 1 5 5\naspirin 5\nEND") == "OK"
+  edition("e here:4 north:1")
+}
+
+// Each article is of average length, so its score is ln((articles + 1) / (with the word + 0.5)).
+const example_matches: List<Text> = ["2 1386294361", "3 1386294361", "1 430782916"]
+
+test "a word's weight comes from all of the edition's shards" {
+  with_shard(() => {
+    fingerprint = load_example()
+    expect search("e", 9, "-", "aspirin warfarin")
+      == ShownPage { fingerprint, bound: "-", position: "-", matches: example_matches }
+
+    _ = edition("alone here:4")
+    expect search("alone", 9, "-", "aspirin warfarin").matches
+      == ["1 1203972804", "2 693147180", "3 693147180"]
+    expect search("e", 9, "-", "statin").matches == [] and search("e", 9, "-", "?").matches == []
+  })
+}
+
+test "paging goes on through edits, newer summaries and a power failure" {
+  with_shard(() => {
+    _ = load_example()
+    first = search("e", 1, "-", "aspirin warfarin")
+    expect first.matches == example_matches[..1] and first.bound == "1386294361"
+
+    expect editor("DELETE 3\nPUT 2 aspirin\nPUT 5 warfarin") == "OK 5\nOK 6\nOK 7"
+    expect peer("north", "SUMMARY 2 9 99\nwarfarin 9\nEND") == "OK"
+    expect coordinator("PUBLISH") == "OK here:7"
+    power_loss()
+    start([])
+
+    second = search("e", 1, first.position, "Warfarin, ASPIRIN aspirin")
+    expect second.matches == example_matches[1..2] and second.bound == "430782916"
+    third = search("e", 1, second.position, "aspirin warfarin")
+    expect third.matches == example_matches[2..] and third.position == "-"
+  })
+}
+
+test "a position is refused for other words, or once its edition's name has been reused" {
+  with_shard(() => {
+    _ = load_example()
+    position = search("e", 1, "-", "warfarin").position
+    expect coordinator("SEARCH e 1 {position} aspirin") == "ERR wrong_position"
+    expect coordinator("DROP e\nSEARCH e 1 {position} warfarin") == "OK\nERR no_edition"
+    _ = edition("e here:4")
+    expect coordinator("SEARCH e 1 {position} warfarin") == "ERR wrong_position"
+  })
+}
+
+test "a search isn't disturbed by what others do at the same time" {
+  with_shard(() => {
+    _ = load_example()
+    _ = simulate(
+      only: [],
+      () => tasks.all(
+        () => { expect editor("DELETE 2\nPUT 3 aspirin") == "OK 5\nOK 6" },
+        () => {
+          expect peer("north", "SUMMARY 2 9 99\nwarfarin 9\nEND") == "OK"
+        },
+        () => { expect coordinator("PUBLISH").starts_with("OK here:") },
+        () => {
+          expect search("e", 9, "-", "aspirin warfarin").matches == example_matches
+        },
+      ),
+    )
   })
 }

@@ -1,6 +1,9 @@
-// Parses requests. Each is one line, except that a summary's words follow on lines of their own.
+// Parses requests and formats replies. A request is one line, except that a summary's words follow
+// on lines of their own.
 import server/listener
 import ./articles { ArticleId, Revision }
+import ./paging { Match, PageSize }
+import ./search { Answer, Position, Query }
 import ./statistics { Name, Source, Sources }
 import ./summary { ArticleCount, Builder, Summary, TotalLength }
 
@@ -18,6 +21,7 @@ pub type Request =
   | edition(Name, Sources)
   | editions
   | drop(edition: Name)
+  | search(Query)
 
 pub fn parse(line: [u8]) -> Request? {
   text = try line.utf8()
@@ -40,6 +44,12 @@ pub fn parse(line: [u8]) -> Request? {
     ["EDITION", name, ..] => :edition(try Name.of(name), try parse_sources(fields[2..]))
     ["EDITIONS"] => :editions
     ["DROP", name] => :drop(try Name.of(name))
+    ["SEARCH", edition, size, position, _, ..] => :search(Query {
+      edition: try Name.of(edition),
+      size: try PageSize.of(try size.parse_digits(10)),
+      position: if position == "-" { none } else { some(try parse_position(position)) },
+      text: fields[4..].join(" "),
+    })
     else => none
   }
 }
@@ -59,6 +69,16 @@ fn parse_sources(labels: [Str]) -> Sources? {
   Sources.of(sources.sorted_by(source => source.shard[..]))
 }
 
+fn parse_position(text: Str) -> Position? {
+  [article, score, tag] = text.split(':').list() else return none
+  after = Match {
+    article: try parse_article(article),
+    score: try Size.of(try score.parse_digits(10)),
+  }
+
+  Position { after, tag }
+}
+
 // Reads the lines that follow a summary's header. END can't be a word, since it's in capitals.
 pub fn read_summary(edit connection: listener.Connection, header: SummaryHeader) -> Summary {
   var builder = Builder(header.articles, header.total_length)
@@ -69,8 +89,20 @@ pub fn read_summary(edit connection: listener.Connection, header: SummaryHeader)
   }
 }
 
-// A reply of several lines says how many follow its first.
-pub fn listing(lines: [Text]) -> Text { "OK {lines.size}" + lines.map(line => "\n{line}").join("") }
+// A reply of several lines says how many follow its first, and then any other fields.
+pub fn listing(lines: [Text], fields: Str = "") -> Text {
+  "OK {lines.size}{fields}" + lines.map(line => "\n{line}").join("")
+}
+
+pub fn format_answer(answer: Answer) -> Text {
+  bound_and_position = match answer.page.rest {
+    some(rest) => "{rest.bound} {rest.position.article}:{rest.position.score}:{answer.tag}"
+    none => "- -"
+  }
+
+  lines = answer.page.matches.map(shown => "{shown.article} {shown.score}")
+  listing(lines, " {answer.fingerprint} {bound_and_position}")
+}
 
 test parse {
   "PUT 7 two  words"          => :put(7, "two  words")
@@ -84,6 +116,11 @@ test parse {
   "EDITION e a:1 b:1 a:2"     => none
   "EDITION e a"               => none
   "DROP a:b"                  => none
+  "SEARCH e 1 - a  b"         => :search(Query { edition: "e", size: 1, position: none, text: "a b" })
+  "SEARCH e 1 -"              => none
+  "SEARCH e 0 - a"            => none
+  "SEARCH e 1001 - a"         => none
+  "SEARCH e 1 7:5 a"          => none
   "put 7 text"                => none
   ""                          => none
   "SUMMARY 1 2 3"             => :summary(SummaryHeader { number: 1, articles: 2, total_length: 3 })

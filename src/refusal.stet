@@ -14,6 +14,8 @@ pub table Refusal | closes_connection: Bool {
   own_shard       | false  // An edition has to include this shard, and it can't forget itself.
   in_use          | false  // An edition has a summary from that shard.
   too_many        | false  // An edition has to be dropped first.
+  no_edition      | false  // It was never made, or it has been dropped.
+  wrong_position  | false  // The position came from other statistics, or other words.
   full            | true  // There's no room, and nothing was changed.
   down            | true  // The request couldn't be finished. A write may or may not have been saved.
 }

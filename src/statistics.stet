@@ -142,6 +142,8 @@ pub fn Statistics.drop_edition(edit self, name: Name) {
   for source in edition.sources { @remove_if_unused(source) }
 }
 
+pub fn Statistics.edition(self, name: Name) -> Edition? { @editions.get(name) }
+
 pub fn Statistics.all_editions(self) -> List<(Name, Edition)> { @editions.all().to_list() }
 
 // Whether a change has left alone everything that the editions are made of.

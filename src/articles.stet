@@ -55,6 +55,8 @@ pub Articles is store.Tables
 
 pub fn Articles.new() -> Articles { Articles {} }
 
+// ## Editing
+
 // Adds an article, or replaces its text.
 pub fn Articles.put(edit self, article: ArticleId, text: Str) {
   new_version = Version { words: words.words_of(text).join(" ") }
@@ -87,7 +89,9 @@ fn Articles.end_version(edit self, key: VersionKey) {
   }
 }
 
-// Returns the articles that had this word at that revision.
+// ## Reading
+
+// Returns the articles that had this word at that revision, which has to be one that's kept.
 pub fn Articles.postings(self, word: Str, revision: Revision) -> List<Posting> {
   var postings = List<Posting>()
   for row in @versions.all_by(it => it.postings).under(word).after((word, revision)) {
@@ -110,4 +114,42 @@ pub fn Articles.summarize(self) -> Summary {
     count = @versions.all_by(it => it.postings).under((word, no_end)).count()
     if count > 0 { builder.add(word, count) }
   }
+}
+
+// ## Old versions
+
+// The published revisions are kept, and so are all from the latest of those on, because a summary
+// of any of them may be about to be published.
+fn is_needed(added: Revision, until: Int, published: [Revision]) -> Bool {
+  // No version is given up that an edition can see, or that one made later could.
+  claim every revision: Revision {
+    is_kept = published.has(revision) or published.all(earlier => earlier < revision)
+    if is_kept and added <= revision < until { result }
+  }
+
+  published.all(revision => revision < until)
+    or published.any(revision => added <= revision < until)
+}
+
+pub fn Articles.unneeded_versions(self, published: [Revision]) -> List<VersionKey> {
+  var unneeded = List<VersionKey>()
+  for row in @versions.all_by(it => it.until).before(no_end) {
+    if not is_needed(row.key().1, row.walk_key(), published) { unneeded.push(row.key()) }
+  }
+
+  unneeded
+}
+
+pub fn Articles.remove_versions(edit self, keys: [VersionKey]) {
+  for key in keys { @versions.remove(key) }
+}
+
+// Whether a change has left the articles as they were at every revision that's kept.
+pub fn Articles.keeps_history_of(self, before: Articles, published: [Revision]) -> Bool {
+  @versions.all_changes(before.versions, ((_, added), was, now) => match (was, now) {
+    (none, _) => added > before.revision
+    (some(removed), none) => not is_needed(added, removed.until, published)
+    (some(current), some(ended)) =>
+      current == Version { words: ended.words } and ended.until > before.revision
+  })
 }

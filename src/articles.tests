@@ -35,3 +35,12 @@ test "a summary counts each current article once for each word that it has" {
   expect summary.articles == 3 and summary.total_length == 6
   expect summary.listing == "p5 1\np53 2\nz 1\nβ 1\n"
 }
+
+test "a version is needed by a published revision that has it, and by any that may yet be" {
+  var articles = Articles()
+  for text in ["one", "two", "three", "four"] { articles.put(7, text) }
+
+  expect articles.unneeded_versions([]) == []
+  expect articles.unneeded_versions([2]) == [(7, 1)]
+  expect articles.unneeded_versions([2, 4]) == [(7, 1), (7, 3)]
+}

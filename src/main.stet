@@ -13,6 +13,7 @@ import server/saved_state
 import ./access
 import ./state { database }
 import ./statistics { Name }
+import ./sweeper
 import ./talk
 
 data Options is cli.Cli {
@@ -41,6 +42,7 @@ fn serve(address: net.Address, tokens: access.Tokens) {
     port => Console.line("listening on {address.line_with_port(port)}"),
     connection => talk.handle_connection(edit connection, tokens),
     talk.send_goodbye,
+    background: sweeper.run,
   )
   if not has_listened { tasks.quit(1) }
 }

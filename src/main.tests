@@ -367,3 +367,39 @@ test "a search isn't disturbed by what others do at the same time" {
     )
   })
 }
+
+// ## Old versions
+
+fn stored_versions() -> Size {
+  wait(1s)
+  stored_rows("articles.versions").size
+}
+
+test "an old version is kept for as long as an edition has it, and then removed" {
+  with_shard(() => {
+    _ = load_example()
+    expect editor("DELETE 2\nPUT 3 draft\nPUT 3 final") == "OK 5\nOK 6\nOK 7"
+    expect coordinator("PUBLISH") == "OK here:7"
+    expect stored_versions() == 5
+    expect search("e", 9, "-", "aspirin warfarin").matches == example_matches
+
+    expect coordinator("DROP e") == "OK"
+    expect stored_versions() == 3
+  })
+}
+
+test "whatever fails, an edition's answers stay the same, and a confirmed edition is kept" {
+  with_shard(() => {
+    _ = load_example()
+    expect editor("DELETE 2\nPUT 3 draft\nPUT 3 warfarin") == "OK 5\nOK 6\nOK 7"
+    reply = simulate(() => {
+      _ = coordinator("PUBLISH")
+      coordinator("EDITION later here:7")
+    })
+
+    expect search("e", 9, "-", "aspirin warfarin").matches == example_matches
+    if reply.starts_with("OK") {
+      expect search("later", 9, "-", "draft warfarin").matches == ["3 980829253"]
+    }
+  })
+}

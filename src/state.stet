@@ -1,7 +1,7 @@
 // All that the shard saves, and the rules that every change to it has to follow.
 import server/saved_state
 import server/store
-import ./articles { Articles }
+import ./articles { Articles, Revision }
 import ./statistics { Name, Statistics }
 
 // This shard's own summaries are in `statistics` beside its peers', under `name`.
@@ -25,6 +25,10 @@ pub State is saved_state.Stored {
       "an edition's statistics never change",
       after.statistics.keeps_editions_of(before.statistics),
     )
+    tx.guard_rule(
+      "an edition's articles never change",
+      after.articles.keeps_history_of(before.articles, after.published_revisions()),
+    )
   }
 }
 
@@ -37,3 +41,6 @@ pub fn State.set_name(edit self, name: Name) {
 }
 
 pub fn State.own_name(self) -> Name { @name else panic("main names the shard before it serves") }
+
+// The revisions that this shard's newest summary and its editions describe.
+pub fn State.published_revisions(self) -> List<Revision> { @statistics.numbers_of(@own_name()) }

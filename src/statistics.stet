@@ -100,6 +100,11 @@ pub fn Statistics.newest_sources(self) -> List<Source> {
   @newest.all().map(row => Source { shard: row.key(), number: row.value() })
 }
 
+// The numbers of all of a shard's summaries that are kept.
+pub fn Statistics.numbers_of(self, shard: Name) -> List<Revision> {
+  @summaries.all().under(shard).map(row => row.key().1)
+}
+
 // The source has to be a shard's newest, or in an edition.
 pub fn Statistics.summary(self, source: Source) -> Frozen<Summary> {
   @summaries.get(source.key()) else panic("a summary is kept while anything refers to it")

@@ -1,0 +1,20 @@
+// The rules are there for the day that some code breaks them, so these break them on purpose.
+import error
+import system { FakeDisk }
+import server/rules
+
+with Fs, Disk, FileInfo, FileControl = FakeDisk.new()
+
+test "a change is refused if it removes a version that's needed" {
+  with saved_state.Store = database.open_in("data") {
+    database.change(rules.no_caller(), (state, _) => {
+      state.set_name("here")
+      state.articles.put(7, "aspirin")
+    })
+
+    expect database.change(rules.no_caller(), (state, _) => state.articles.remove_versions([
+      (7, 1),
+    ])) fails error.Error { status: 500, .. }
+    expect database.state().articles.postings("aspirin", 1).size == 1
+  }
+}

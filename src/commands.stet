@@ -73,10 +73,8 @@ fn publish() -> Source {
 }
 
 fn list_shards(statistics: Statistics) -> Text {
-  protocol.listing(statistics.newest_sources().map(source => {
-    summary = statistics.summary(source)
-    "{source.label()} {summary.articles} {summary.total_length} {summary.digest}"
-  }))
+  protocol.listing(statistics.newest_sources()
+    .map(source => { protocol.format_shard(source, statistics.summary(source)) }))
 }
 
 fn list_editions(statistics: Statistics) -> Text {

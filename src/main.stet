@@ -1,9 +1,10 @@
-// shard --name NAME --listen HOST:PORT --data DIR
+// shard --name NAME --listen HOST:PORT --data DIR [--peer HOST:PORT]...
 //
 // One shard of a literature index. README.md describes the protocol.
 
 import cli
 import net
+import settings
 import system
 import tasks
 import server/config
@@ -11,15 +12,26 @@ import server/listener
 import server/rules
 import server/saved_state
 import ./access
+import ./peers { Peers }
 import ./state { database }
 import ./statistics { Name }
 import ./sweeper
 import ./talk
 
-data Options is cli.Cli {
-  name: Name,           // what peers and coordinators call this shard
-  listen: net.Address,  // where clients connect
-  data: cli.File,       // the folder that holds this shard's data
+data Options {
+  name: Name,                 // what peers and coordinators call this shard
+  listen: net.Address,        // where clients connect
+  data: cli.File,             // the folder that holds this shard's data
+  peer: List<settings.Peer>,  // a shard to send this one's summaries to
+}
+
+Options is cli.Cli { peer as "--peer" }
+
+fn read_peers(addresses: List<settings.Peer>) -> Peers? {
+  if addresses.is_empty() { return none }
+  token = settings.secret("SHARD_TOKEN")
+    else fail settings.invalid("SHARD_TOKEN", "is required with --peer")
+  Peers { addresses, token }
 }
 
 // Saved editions refer to the shard by its name, so a data folder keeps the first that it's given.
@@ -34,7 +46,7 @@ fn claim_data(name: Name) {
   }
 }
 
-fn serve(address: net.Address, tokens: access.Tokens) {
+fn serve(address: net.Address, tokens: access.Tokens, recipients: Peers?) {
   has_listened = listener.serve(
     address.host,
     address.port,
@@ -42,7 +54,9 @@ fn serve(address: net.Address, tokens: access.Tokens) {
     port => Console.line("listening on {address.line_with_port(port)}"),
     connection => talk.handle_connection(edit connection, tokens),
     talk.send_goodbye,
-    background: sweeper.run,
+    background: () => {
+      _ = tasks.all(sweeper.run, () => if recipients is some(known) { peers.run(known) })
+    },
   )
   if not has_listened { tasks.quit(1) }
 }
@@ -53,8 +67,9 @@ fn main() {
   system.private_file_modes()
   options = cli.read<Options>("shard")
   tokens = access.tokens_from_env()
+  recipients = read_peers(options.peer)
   with saved_state.Store = database.open_in(options.data.path()) {
     claim_data(options.name)
-    database.upkeep().run(() => serve(options.listen, tokens))
+    database.upkeep().run(() => serve(options.listen, tokens, recipients))
   }
 }

@@ -1,7 +1,8 @@
 // These tests run the real main on a simulated network, disk and clock.
 import tasks
 import server/scenarios {
-  close, power_loss, set_disk_fault, start, start_command, stored_rows, wait, write_bytes,
+  checkpoint, close, listen_at, power_loss, set_disk_fault, start, start_command, stored_rows, wait,
+  write_bytes,
 }
 
 with scenarios
@@ -401,5 +402,58 @@ test "whatever fails, an edition's answers stay the same, and a confirmed editio
     if reply.starts_with("OK") {
       expect search("later", 9, "-", "draft warfarin").matches == ["3 980829253"]
     }
+  })
+}
+
+// ## Delivering summaries
+
+// The test plays a peer at each of two ports.
+fn with_peers(scenario: fn()) {
+  flags =
+    "--name here --listen 127.0.0.1:8090 --data data --peer 127.0.0.1:9001 --peer 127.0.0.1:9002"
+  settings = flags.words().map(flag => copy flag) + tokens() + ["SHARD_TOKEN={token_of("here")}"]
+  scenarios.run(main, settings: settings, scenario)
+}
+
+// Waits for the shard to call, and lets it sign in.
+fn answer_call(connection: Str, port: net.Port) {
+  listen_at(connection, port)
+  expect write_bytes(connection, "", 31s).bytes() == "AUTH peer {token_of("here")}\n"
+  expect send(connection, "OK here") == "SHARDS"
+}
+
+test "a peer that was down gets just the newest summary, though another peer never answers" {
+  with_peers(() => {
+    listen_at("silent", 9001)
+    since = checkpoint()
+    expect editor("PUT 1 aspirin") == "OK 1" and coordinator("PUBLISH") == "OK here:1"
+    expect editor("PUT 2 Aspirin, β") == "OK 2" and coordinator("PUBLISH") == "OK here:2"
+    wait(5s)
+
+    answer_call("north", 9002)
+    expect send("north", "OK 0") == "SUMMARY 2 2 3\naspirin 2\nβ 1\nEND"
+    expect since.was_logged("can't deliver") and not since.was_logged(token_of("here"))
+  })
+}
+
+test "a summary isn't sent to a peer that has it, but is sent again if the peer loses it" {
+  with_peers(() => {
+    expect coordinator("PUBLISH") == "OK here:0"
+    answer_call("north", 9001)
+    reply = write_bytes("north", "{coordinator("SHARDS")}\n", 1s)
+    expect reply.bytes() == "" and reply.is_closed()
+
+    answer_call("north", 9001)
+    expect send("north", "OK 0") == "SUMMARY 0 0 0\nEND"
+  })
+}
+
+test "nothing is sent to a peer that takes this shard for another" {
+  with_peers(() => {
+    listen_at("north", 9001)
+    expect coordinator("PUBLISH") == "OK here:0"
+    expect write_bytes("north", "", 1s).bytes().starts_with("AUTH")
+    reply = write_bytes("north", "OK south\n", 1s)
+    expect reply.bytes() == "" and reply.is_closed()
   })
 }

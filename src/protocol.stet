@@ -89,6 +89,17 @@ pub fn read_summary(edit connection: listener.Connection, header: SummaryHeader)
   }
 }
 
+pub fn send_summary(edit connection: listener.Connection, number: Revision, summary: Summary) {
+  connection.send("SUMMARY {number} {summary.articles} {summary.total_length}\n")
+  connection.send(summary.listing)
+  connection.send("END\n")
+}
+
+// A line of the reply to SHARDS.
+pub fn format_shard(source: Source, summary: Summary) -> Text {
+  "{source.label()} {summary.articles} {summary.total_length} {summary.digest}"
+}
+
 // A reply of several lines says how many follow its first, and then any other fields.
 pub fn listing(lines: [Text], fields: Str = "") -> Text {
   "OK {lines.size}{fields}" + lines.map(line => "\n{line}").join("")

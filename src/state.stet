@@ -2,7 +2,8 @@
 import server/saved_state
 import server/store
 import ./articles { Articles, Revision }
-import ./statistics { Name, Statistics }
+import ./statistics { Name, Source, Statistics }
+import ./summary { Summary }
 
 // This shard's own summaries are in `statistics` beside its peers', under `name`.
 pub type State {
@@ -41,6 +42,12 @@ pub fn State.set_name(edit self, name: Name) {
 }
 
 pub fn State.own_name(self) -> Name { @name else panic("main names the shard before it serves") }
+
+// The newest summary that this shard has published.
+pub fn State.own_summary(self) -> (Source, Frozen<Summary>)? {
+  source = try @statistics.newest_of(@own_name())
+  (source, @statistics.summary(source))
+}
 
 // The revisions that this shard's newest summary and its editions describe.
 pub fn State.published_revisions(self) -> List<Revision> { @statistics.numbers_of(@own_name()) }

@@ -1,0 +1,167 @@
+#!/usr/bin/env python3
+"""Runs two built shards over real sockets, with many clients and the largest requests.
+
+PROGRAM is the shard, and PORT and the next port are free. To measure a larger index, pass the
+number of abstracts for each shard.
+"""
+import contextlib
+import os
+import random
+import socket
+import subprocess
+import sys
+import time
+from concurrent.futures import ThreadPoolExecutor
+
+ARTICLES = int(sys.argv[1]) if len(sys.argv) > 1 else 3000
+EDITORS = 20
+MAX_LINE = 64 << 10
+MAX_LISTING = 32 << 20
+PORTS = {"north": int(os.environ["PORT"]), "south": int(os.environ["PORT"]) + 1}
+
+
+def token_of(name):
+    return f"the-secret-token-of-{name}"
+
+
+def start(name):
+    [peer_port] = [port for other, port in PORTS.items() if other != name]
+    settings = {
+        "EDITOR_TOKENS": f"editor:{token_of('editor')}",
+        "COORDINATOR_TOKENS": f"coordinator:{token_of('coordinator')}",
+        "PEER_TOKENS": ",".join(f"{peer}:{token_of(peer)}" for peer in [*PORTS, "peer"]),
+        "SHARD_TOKEN": token_of(name),
+    }
+    flags = f"--name {name} --data {name} --listen 127.0.0.1:{PORTS[name]}"
+    command = [os.environ["PROGRAM"], *flags.split(), "--peer", f"127.0.0.1:{peer_port}"]
+    shard = subprocess.Popen(command, env=os.environ | settings, stdout=subprocess.PIPE)
+    assert shard.stdout.readline().startswith(b"listening")
+    return shard
+
+
+class Client:
+    def __init__(self, shard, role):
+        self.socket = socket.create_connection(("127.0.0.1", PORTS[shard]), timeout=120)
+        self.replies = self.socket.makefile(encoding="utf-8")
+        self.ok(f"AUTH {role} {token_of(role)}")
+
+    def ask(self, request):
+        self.socket.sendall(f"{request}\n".encode())
+        return self.replies.readline().split()
+
+    def ok(self, request):
+        status, *fields = self.ask(request)
+        assert status == "OK", (request[:50], status, fields)
+        return fields
+
+    def listing(self, request):
+        count, *fields = self.ok(request)
+        return fields, [self.replies.readline().split() for _ in range(int(count))]
+
+    def read_all(self, edition, query):
+        matches, position = [], "-"
+        while True:
+            (_, _, position), page = self.listing(f"SEARCH {edition} 1000 {position} {query}")
+            matches += [(-int(score), int(article)) for article, score in page]
+            if position == "-":
+                return matches
+
+
+@contextlib.contextmanager
+def timed(label):
+    began = time.monotonic()
+    yield
+    print(f"{label}: {time.monotonic() - began:.3f} s", flush=True)
+
+
+def abstract(article):
+    """Has up to 250 words, whose frequencies follow Zipf's law, and always the word "the"."""
+    rng = random.Random(article)
+    ranks = (int(500_000 ** rng.random()) for _ in range(rng.randrange(150, 250)))
+    return "the " + " ".join(f"word{rank}" for rank in ranks)
+
+
+def load(shard, articles):
+    editor = Client(shard, "editor")
+    for article in articles:
+        editor.ok(f"PUT {article} {abstract(article)}")
+
+
+def make_edition(name, coordinators):
+    sources = [coordinator.ok("PUBLISH")[0] for coordinator in coordinators]
+    request, deadline = f"EDITION {name} {' '.join(sources)}", time.monotonic() + 120
+    for coordinator in coordinators:
+        while coordinator.ask(request) == ["ERR", "not_received"]:
+            assert time.monotonic() < deadline
+            time.sleep(0.05)
+    assert coordinators[0].ok(request) == coordinators[1].ok(request)
+
+
+def check_paging(shards):
+    # The shards hold different articles, apart from the last of north's, which is south's first.
+    held = {"north": range(1, ARTICLES + 1), "south": range(ARTICLES, 2 * ARTICLES)}
+    with timed(f"load {ARTICLES} abstracts on each shard"), ThreadPoolExecutor(2 * EDITORS) as pool:
+        jobs = [pool.submit(load, s, held[s][i::EDITORS]) for s in held for i in range(EDITORS)]
+        for job in jobs:
+            job.result()
+
+    north, south = Client("north", "coordinator"), Client("south", "coordinator")
+    with timed("publish, deliver and make an edition"):
+        make_edition("first", [north, south])
+    for query in ["word400 word9000", "the word9", abstract(1)]:
+        with timed(f"search for {len(query.split())} words, starting with {query.split()[0]}"):
+            north.listing(f"SEARCH first 10 - {query}")
+
+    query = "the word9 word400"
+    ranking = north.read_all("first", query)
+    assert ranking == sorted(ranking)
+    assert sorted(article for _, article in ranking) == list(held["north"])
+    assert [article for _, article in set(ranking) & set(south.read_all("first", query))] == [ARTICLES]
+
+    editor = Client("north", "editor")
+    for article in range(1, 200):
+        editor.ok(f"DELETE {article}")
+    make_edition("second", [north, south])
+    shards["north"].kill()
+    shards["north"].wait()
+    with timed("restart"):
+        shards["north"] = start("north")
+    assert Client("north", "coordinator").read_all("first", query) == ranking
+
+
+def check_largest_requests():
+    editor, coordinator = Client("north", "editor"), Client("north", "coordinator")
+    distinct_words = " ".join(chr(0x4E00 + i) for i in range(MAX_LINE // 4 - 8))
+    with timed("the longest abstracts"):
+        editor.ok("PUT 1 " + distinct_words)
+        editor.ok("PUT 2 " + "\ufdfa" * ((MAX_LINE - 6) // 3))  # Each of these is four words.
+
+    lines = MAX_LISTING // 16
+    listing = "".join(f"w{i:012} 1\n" for i in range(lines))
+    with timed("the largest summary"):
+        Client("north", "peer").ok(f"SUMMARY 1 {10**10} {10**14}\n{listing}END")
+    too_long = f"SUMMARY 2 {10**10} {10**14}\n{listing}x 1\nEND"
+    assert Client("north", "peer").ask(too_long) == ["ERR", "too_long"]
+
+    coordinator.ok(f"EDITION large {coordinator.ok('PUBLISH')[0]} peer:1")
+    with timed("the longest query"):
+        _, page = coordinator.listing(f"SEARCH large 1000 - {distinct_words}")
+    assert [article for article, _ in page] == ["1"]
+
+
+def main():
+    shards = {}
+    try:
+        for name in PORTS:
+            shards[name] = start(name)
+        check_paging(shards)
+        check_largest_requests()
+        for shard in shards.values():
+            shard.terminate()
+            assert shard.wait(30) == 0
+    finally:
+        for shard in shards.values():
+            shard.kill()
+
+
+main()

@@ -2,6 +2,7 @@
 // on disk.
 import cores
 import error
+import runtime
 import server/listener
 import server/rules
 import ./access { Caller }
@@ -14,10 +15,13 @@ import ./statistics { Name, Source, Statistics }
 // Returns the reply, without its last newline.
 pub fn run(edit connection: listener.Connection, caller: Caller, request: Request) -> Text {
   match request {
-    :put(article, text) => change(state => {
-      state.articles.put(article, text)
-      "OK {state.articles.revision}"
-    })
+    :put(article, text) => {
+      if not has_room_for_articles() { fail Refusal.full }
+      change(state => {
+        state.articles.put(article, text)
+        "OK {state.articles.revision}"
+      })
+    }
     :delete(article) => change(state => {
       state.articles.delete(article)
       "OK {state.articles.revision}"
@@ -54,6 +58,14 @@ pub fn run(edit connection: listener.Connection, caller: Caller, request: Reques
   }
 }
 
+// Articles may fill half of the memory limit. The store itself would go on to three quarters, but
+// there PUBLISH can't run, and deleted articles aren't freed without it.
+fn has_room_for_articles() -> Bool {
+  limit = runtime.read(:memory_limit) else return true
+  used = runtime.read(:memory_long_lived) else return true
+  used < limit / 2
+}
+
 // Summarizes this shard's articles, from a snapshot so that editors needn't wait.
 fn publish() -> Source {
   snapshot = database.state()
@@ -73,8 +85,8 @@ fn publish() -> Source {
 }
 
 fn list_shards(statistics: Statistics) -> Text {
-  protocol.listing(statistics.newest_sources()
-    .map(source => { protocol.format_shard(source, statistics.summary(source)) }))
+  sources = statistics.newest_sources()
+  protocol.listing(sources.map(source => protocol.format_shard(source, statistics.summary(source))))
 }
 
 fn list_editions(statistics: Statistics) -> Text {

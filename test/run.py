@@ -7,6 +7,7 @@ number of abstracts for each shard.
 import contextlib
 import os
 import random
+import shutil
 import socket
 import subprocess
 import sys
@@ -24,14 +25,14 @@ def token_of(name):
     return f"the-secret-token-of-{name}"
 
 
-def start(name):
+def start(name, **extra_settings):
     [peer_port] = [port for other, port in PORTS.items() if other != name]
     settings = {
         "EDITOR_TOKENS": f"editor:{token_of('editor')}",
         "COORDINATOR_TOKENS": f"coordinator:{token_of('coordinator')}",
         "PEER_TOKENS": ",".join(f"{peer}:{token_of(peer)}" for peer in [*PORTS, "peer"]),
         "SHARD_TOKEN": token_of(name),
-    }
+    } | extra_settings
     flags = f"--name {name} --data {name} --listen 127.0.0.1:{PORTS[name]}"
     command = [os.environ["PROGRAM"], *flags.split(), "--peer", f"127.0.0.1:{peer_port}"]
     shard = subprocess.Popen(command, env=os.environ | settings, stdout=subprocess.PIPE)
@@ -149,6 +150,30 @@ def check_largest_requests():
     assert [article for article, _ in page] == ["1"]
 
 
+def check_full_shard(shards):
+    """A shard that's full can still search, and can be made to free some room."""
+    shutil.rmtree("north")
+    shards["north"] = start("north", STET_MEMORY="64M")
+    editor, coordinator = Client("north", "editor"), Client("north", "coordinator")
+    article = 1
+    while (reply := editor.ask(f"PUT {article} {abstract(article)}"))[0] == "OK":
+        article += 1
+    assert reply == ["ERR", "full"]
+
+    coordinator.ok(f"EDITION full {coordinator.ok('PUBLISH')[0]}")
+    assert len(coordinator.read_all("full", "the")) == article - 1
+    editor = Client("north", "editor")
+    for deleted in range(1, article // 2):
+        editor.ok(f"DELETE {deleted}")
+    coordinator.ok("DROP full")
+    coordinator.ok("PUBLISH")
+
+    deadline = time.monotonic() + 60
+    while Client("north", "editor").ask(f"PUT {article} aspirin")[0] != "OK":
+        assert time.monotonic() < deadline
+        time.sleep(0.5)
+
+
 def main():
     shards = {}
     try:
@@ -159,6 +184,7 @@ def main():
         for shard in shards.values():
             shard.terminate()
             assert shard.wait(30) == 0
+        check_full_shard(shards)
     finally:
         for shard in shards.values():
             shard.kill()

@@ -44,3 +44,18 @@ test "a version is needed by a published revision that has it, and by any that m
   expect articles.unneeded_versions([2]) == [(7, 1)]
   expect articles.unneeded_versions([2, 4]) == [(7, 1), (7, 3)]
 }
+
+test "the rule on history refuses a change to an earlier revision" {
+  var before = Articles()
+  before.put(7, "aspirin")
+
+  var after = copy before
+  expect after.keeps_history_of(before, [1])
+  match each(0..3) {
+    0 => after.versions.put((8, 1), Version { words: "backdated" })
+    1 => after.versions.put((7, 1), Version { words: "rewritten", until: 2 })
+    else => after.versions.put((7, 1), Version { words: "aspirin", until: 1 })
+  }
+
+  expect not after.keeps_history_of(before, [1])
+}

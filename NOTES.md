@@ -14,3 +14,17 @@
 5. I get the best matches first, and nothing that I haven't been shown scores above the bound.
 6. What the shard has confirmed survives a crash, and half a summary is never used.
 7. Only a peer can speak for itself, only an editor can change articles, and only a coordinator can make, drop or search editions.
+
+## Other rules that a user would notice
+- A word is a run of letters and digits, without its case or accents, so "IL-6" is "il" and "6", and "Sjögren" is "sjogren". Only its first 200 bytes count. A query's repeated word counts once.
+- A PUT that leaves an article's words as they were, or a DELETE of no article, makes no new revision. Only the words are kept, so an abstract can't be read back.
+- An article's number is from 1 to 2^53 - 1. Keeping it on just one shard is the editor's job. If two have it, it's counted twice, and both return it.
+- A summary is refused if a word isn't in the form above, or if no articles could have its counts. One that reuses its number with other counts gets `ERR conflict`.
+- A summary may have 10^10 articles, 10^14 words and 32 MiB of lines, which is about two million different words. That goes for this shard's own too, so with more, PUBLISH gets `ERR too_long`.
+- A page has 1 to 1,000 matches. There may be 100 editions, each of up to 256 shards. A name is 1 to 64 ASCII letters, digits, `-`, `_` or `.`.
+- All coordinators share the editions, and any may drop one.
+- A position works only with the same words, in any order, and an edition with the same fingerprint.
+- A shard checks every 30 s that each peer has its newest summary, and sends it again if not.
+- A data folder keeps the name that it was first started with. If a shard loses its data or goes back to a backup, its peers refuse its reused numbers until they're told to FORGET it.
+- PUT gets `ERR full` once half of the memory limit (`STET_MEMORY`) is in use. A deleted or replaced article's room is freed after the next PUBLISH, once no edition has it.
+- A connection is closed after five idle minutes, or if a request takes over two minutes to arrive.

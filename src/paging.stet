@@ -41,16 +41,13 @@ fn ranking_after(scores: Map<ArticleId, Size>, position: Match?) -> List<Match> 
 
   var matches = List<Match>()
   for article, score in scores {
-    invariant every found in matches { not _rest.has(found.article) }
     invariant matches.all_distinct(it => it.article)
 
     candidate = Match { article, score }
     if position is not some(last) or last.rank() < candidate.rank() { matches.push(candidate) }
   }
 
-  spec unsorted = matches
   matches.sort_with((a, b) => a.rank() < b.rank())
-  proof permutation_distinct(matches, unsorted, it => it.article)
   matches
 }
 

@@ -1,10 +1,7 @@
 # Notes
 
 ## Open questions about the spec
-- **Who decides when statistics are exchanged?** Here a coordinator does. It asks each shard to publish a summary, and then names the summaries that make up an edition. An edit is searchable only in an edition that's made after that.
-- **Does an edition fix the articles as well as the statistics?** Here it does, since paging couldn't otherwise be exact. So a retracted article is still found in older editions, until they're dropped.
-- **How long does an edition last?** Here, until a coordinator drops it. None expires, because that would cut off somebody's paging.
-- **Which score, and what is a word?** The spec doesn't say. Here it's BM25, over runs of letters and digits, with no stemming and no stop words.
+None.
 
 ## Rules that must always hold
 1. With the same statistics, my article gets the same score whichever shard holds it.
@@ -16,6 +13,10 @@
 7. Only a peer can speak for itself, only an editor can change articles, and only a coordinator can make, drop or search editions.
 
 ## Other rules that a user would notice
+- A coordinator decides when statistics are exchanged. It asks each shard to publish a summary, and then names the summaries that make up an edition. An edit is searchable only in an edition that's made after that.
+- An edition fixes the articles as well as the statistics. So a retracted article is still found in older editions, until they're dropped.
+- An edition lasts until a coordinator drops it. None expires.
+- The score is BM25, with no stemming and no stop words.
 - A word is a run of letters and digits, without its case or accents, so "IL-6" is "il" and "6", and "Sjögren" is "sjogren". Only its first 200 bytes count. A query's repeated word counts once.
 - A PUT that leaves an article's words as they were, or a DELETE of no article, makes no new revision. Only the words are kept, so an abstract can't be read back.
 - An article's number is from 1 to 2^53 - 1. Keeping it on just one shard is the editor's job. If two have it, it's counted twice, and both return it.

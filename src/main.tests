@@ -369,6 +369,38 @@ test "a search isn't disturbed by what others do at the same time" {
   })
 }
 
+test "a name with a trademark sign is found by the name alone" {
+  with_shard(() => {
+    expect editor("PUT 1 Keytruda™ in melanoma") == "OK 1"
+    expect editor("PUT 2 Keytruda® in melanoma") == "OK 2"
+    expect editor("PUT 3 Keytruda in melanoma") == "OK 3"
+    expect coordinator("PUBLISH") == "OK here:3"
+    _ = edition("e here:3")
+    page = search("e", 10, "-", "keytruda")
+    expect page.matches == ["1 133531392", "2 133531392", "3 133531392"]
+
+    expect search("e", 10, "-", "Keytruda™") == page
+    for text in ["keytrudatm", "tm", "™"] { expect search("e", 10, "-", text).matches == [] }
+    position = search("e", 1, "-", "keytruda").position
+    expect search("e", 1, position, "Keytruda™").matches == ["2 133531392"]
+
+    // The sign isn't among the article's words, so this changes nothing.
+    expect editor("PUT 1 Keytruda in melanoma") == "OK 3"
+
+    expect editor("PUT 4 CoreValve™implant by CareLink℠") == "OK 4"
+    expect coordinator("PUBLISH") == "OK here:4"
+    expect shards() == ["here:4 4 13"]
+    _ = edition("f here:4")
+    for word in ["corevalve", "implant", "carelink"] {
+      expect search("f", 10, "-", word).matches == ["4 1100115725"]
+    }
+
+    // Other signs that stand for letters or digits are still read as those.
+    expect editor("PUT 5 Ca²⁺ ﬁbrosis Ⅱ 37℃ 5㎎ TM") == "OK 5"
+    expect editor("PUT 5 ca2 fibrosis ii 37 c 5mg tm") == "OK 5"
+  })
+}
+
 // ## Old versions
 
 fn stored_versions() -> Size {

@@ -6,6 +6,8 @@ test joined {
   "5 µg, 5 μg of Ca²⁺"          => "5 μg 5 μg of ca2"
   "ﬁbro\u{ad}sis"               => "fibrosis"
   " \t—\r"                      => ""
+  "Keytruda™ in melanoma"       => "keytruda in melanoma"
+  "CoreValve™implant CareLink℠" => "corevalve implant carelink"
 }
 
 test "a long word is cut between characters" {

@@ -33,10 +33,10 @@ fn Shard.ask(self, role: Str, request: Str) -> List<Text> {
 }
 
 // Follows the positions to the end, and returns each match as its score and its article.
-fn Shard.read_all(self, edition: Int, page_size: Int) -> List<(Int, Int)> {
+fn Shard.read_all(self, edition: Int, page_size: Int, ending: Ending) -> List<(Int, Int)> {
   var matches = List<(Int, Int)>(), position = "-", bound = ""
   loop {
-    reply = @ask("coordinator", "SEARCH e{edition} {page_size} {position} {text_of(query)}")
+    reply = @ask("coordinator", "SEARCH e{edition} {page_size} {position} {text_of(query, ending)}")
     for at, line in reply[1..] {
       [article, score] = line.words().list() else panic("not a match")
       if at == 0 and position != "-" { expect score == bound }
@@ -60,7 +60,17 @@ type Library = Map<Article, Abstract>
 
 const query: List<Word> = [:aspirin, :clot]
 
-fn text_of(words: [Word]) -> Text { words.map(word => word.name).join(" ") }
+// What follows each word in a text. The model doesn't know of it, since it mustn't change a score.
+table Ending   | sign: Str {
+  space        | " "
+  registered   | "®"
+  trademark    | "™"
+  service_mark | "℠"
+}
+
+fn text_of(words: [Word], ending: Ending) -> Text {
+  words.map(word => "{word.name}{ending.sign}").join("")
+}
 
 fn model_score(library: Library, words: Abstract) -> F64 {
   articles = F64(library.size)
@@ -76,8 +86,8 @@ fn model_score(library: Library, words: Abstract) -> F64 {
   score
 }
 
-fn check_edition(edition: Int, library: Library) {
-  whole = Shard.whole.read_all(edition, 1000)
+fn check_edition(edition: Int, library: Library, ending: Ending) {
+  whole = Shard.whole.read_all(edition, 1000, ending)
   matching = library.filter((_, words) => words.any(word => query.has(word))).keys()
   expect whole.map(found => found.1).sorted() == matching.map(article => Int(article)).sorted()
   for (score, article) in whole {
@@ -85,7 +95,7 @@ fn check_edition(edition: Int, library: Library) {
     expect (F64(score) / 1e9 - model_score(library, words)).abs() < 1e-8
   }
 
-  divided = Shard.north.read_all(edition, 1) + Shard.south.read_all(edition, 2)
+  divided = Shard.north.read_all(edition, 1, ending) + Shard.south.read_all(edition, 2, ending)
   expect divided.sorted_by(((score, article)) => (-score, article)) == whole
 }
 
@@ -93,14 +103,14 @@ fn check_edition(edition: Int, library: Library) {
 
 // A round makes some edits, and then an edition. An article that's put on one peer leaves the
 // other.
-type Edit = put(Article, Abstract, is_north: Bool) | delete(Article)
+type Edit = put(Article, Abstract, Ending, is_north: Bool) | delete(Article)
 type Edits = List<Edit> where it.size <= 8
-data Round { edits: Edits, drops_oldest: Bool, kills: Shard? }
+data Round { edits: Edits, drops_oldest: Bool, kills: Shard?, query_ending: Ending = :space }
 type Rounds = List<Round> where it.size <= 4
 
 fn apply(change: Edit, edit library: Library) {
   match change {
-    :put(article, words, is_north) => {
+    :put(article, words, ending, is_north) => {
       (holder, other) = if is_north {
         (Shard.north, Shard.south)
       } else {
@@ -108,7 +118,10 @@ fn apply(change: Edit, edit library: Library) {
       }
 
       library[article] = words
-      for shard in [holder, :whole] { _ = shard.ask("editor", "PUT {article} {text_of(words)}") }
+      for shard in [holder, :whole] {
+        _ = shard.ask("editor", "PUT {article} {text_of(words, ending)}")
+      }
+
       _ = other.ask("editor", "DELETE {article}")
     }
     :delete(article) => {
@@ -153,7 +166,7 @@ fn play(rounds: Rounds) {
         processes[Int(shard)] = shard.start()
       }
 
-      for (edition, as_it_was) in editions { check_edition(edition, as_it_was) }
+      for (edition, as_it_was) in editions { check_edition(edition, as_it_was, round.query_ending) }
     }
   })
 }
@@ -165,20 +178,35 @@ test "every edition ranks as one shard would, however the articles are divided" 
 
 test "an article keeps its score when it moves to another shard" {
   first: Edits = [
-    :put(1, [:aspirin, :clot], is_north: true),
-    :put(2, [:aspirin], is_north: true),
-    :put(3, [:aspirin], is_north: true),
-    :put(4, [:aspirin], is_north: false),
-    :put(5, [:bleeding, :clot, :clot], is_north: false),
+    :put(1, [:aspirin, :clot], :space, is_north: true),
+    :put(2, [:aspirin], :space, is_north: true),
+    :put(3, [:aspirin], :space, is_north: true),
+    :put(4, [:aspirin], :space, is_north: false),
+    :put(5, [:bleeding, :clot, :clot], :space, is_north: false),
   ]
 
   play([
     Round { edits: first, drops_oldest: false, kills: none },
     Round {
-      edits: [:put(1, [:aspirin, :clot], is_north: false)],
+      edits: [:put(1, [:aspirin, :clot], :space, is_north: false)],
       drops_oldest: false,
       kills: :south,
     },
-    Round { edits: [:delete(2), :put(3, [], is_north: true)], drops_oldest: true, kills: :north },
+    Round {
+      edits: [:delete(2), :put(3, [], :space, is_north: true)],
+      drops_oldest: true,
+      kills: :north,
+    },
   ])
+}
+
+test "a name scores the same on any shard, whatever sign follows it in an abstract or a query" {
+  edits: Edits = [
+    :put(1, [:aspirin, :clot], :space, is_north: true),
+    :put(2, [:aspirin, :clot], :registered, is_north: false),
+    :put(3, [:aspirin, :clot], :trademark, is_north: true),
+    :put(4, [:aspirin, :clot], :service_mark, is_north: false),
+  ]
+
+  play([Round { edits, drops_oldest: false, kills: none, query_ending: each(Ending.all) }])
 }

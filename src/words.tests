@@ -1,3 +1,5 @@
+import ./summary { digest_of }
+
 fn joined(text: Str) -> Text { words_of(text).join(" ") }
 
 test joined {
@@ -13,6 +15,29 @@ test joined {
 test "a long word is cut between characters" {
   expect joined("A".repeat(201)) == "a".repeat(200)
   expect joined("a" + "β".repeat(100)) == "a" + "β".repeat(99)
+}
+
+test "a trademark sign, like a space, only keeps the words on its two sides apart" (
+  before: Text,
+  after: Text,
+) {
+  sign = each(" ", "®", "™", "℠")
+  expect words_of("{before}{sign}{after}") == words_of(before) + words_of(after)
+}
+
+// Saved articles keep their words, so a query that's split in a new way gets new answers from old
+// editions. The digest is from the first release, and a new version of Unicode would change it too.
+test "every other character is split as it was when articles were first saved" {
+  set_time_limit(120s)
+  var splits = ""
+  for code in 0..=0x10ffff {
+    c = Char.of(u32(code)) else continue
+    if c is '™' | '℠' { continue }
+    split = joined("a{c}b")
+    if split != "a b" { splits.add("{code} {split}\n") }
+  }
+
+  expect digest_of(splits) == "6061b94ad739dd87e0ef8c9ccd2da3b0"
 }
 
 test is_word {

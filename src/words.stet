@@ -8,7 +8,7 @@ const max_word_size = 200
 // one is kept, such as a gene sequence.
 pub fn words_of(text: Str) -> List<Text> {
   var words = List<Text>(), word = ""
-  for c in unicode.nfkd(text).chars {
+  for c in normalized(text).chars {
     if is_word_char(c) {
       word.push_char(unicode.fold_char(c))
     } else if not is_ignored(c) {
@@ -22,6 +22,13 @@ pub fn words_of(text: Str) -> List<Text> {
 
 // Whether `words_of` could have made this word.
 pub fn is_word(text: Str) -> Bool { words_of(text) == [text] }
+
+// NFKD would spell ™ and ℠ as letters, which would join the name before them, so they become spaces
+// first. ASCII needs neither step, which saves time on the millions of words in a summary.
+fn normalized(text: Str) -> Text {
+  if text.is_ascii() { return text }
+  unicode.nfkd(text.replace("™", " ").replace("℠", " "))
+}
 
 fn is_word_char(c: Char) -> Bool { unicode.is_letter(c) or unicode.is_digit(c) }
 

@@ -1,5 +1,5 @@
 #!/usr/bin/env python3
-"""Runs two built shards over real sockets, with many clients and the largest requests.
+"""Runs two built shards over real sockets, with many clients, the largest requests and old data.
 
 PROGRAM is the shard, and PORT and the next port are free. To measure a larger index, pass the
 number of abstracts for each shard.
@@ -13,6 +13,7 @@ import subprocess
 import sys
 import time
 from concurrent.futures import ThreadPoolExecutor
+from pathlib import Path
 
 ARTICLES = int(sys.argv[1]) if len(sys.argv) > 1 else 3000
 EDITORS = 20
@@ -136,6 +137,7 @@ def check_largest_requests():
     with timed("the longest abstracts"):
         editor.ok("PUT 1 " + distinct_words)
         editor.ok("PUT 2 " + "\ufdfa" * ((MAX_LINE - 6) // 3))  # Each of these is four words.
+        editor.ok("PUT 3 " + "x™" * ((MAX_LINE - 6) // 4))
 
     lines = MAX_LISTING // 16
     listing = "".join(f"w{i:012} 1\n" for i in range(lines))
@@ -148,6 +150,45 @@ def check_largest_requests():
     with timed("the longest query"):
         _, page = coordinator.listing(f"SEARCH large 1000 - {distinct_words}")
     assert [article for article, _ in page] == ["1"]
+    with timed("the query with the most trademark signs"):
+        _, page = coordinator.listing("SEARCH large 1000 - " + "x℠" * ((MAX_LINE - 20) // 4))
+    assert [article for article, _ in page] == ["3"]
+
+
+def check_old_data(shards):
+    """Opens a data folder that was saved by the first release, which read ™ as the letters "tm".
+
+    Articles 1 to 3 are "Keytruda™ in melanoma", and the same with ® and with no sign. The edition e
+    has all three. The fingerprint, the position and e's scores are the ones that release gave.
+    """
+    shutil.rmtree("north")
+    shutil.unpack_archive(Path(__file__).parent / "data" / "first_release.tar.xz")
+    shards["north"] = start("north")
+    editor, coordinator = Client("north", "editor"), Client("north", "coordinator")
+
+    def check_old_edition():
+        for query in ["keytruda", "Keytruda™"]:
+            assert coordinator.read_all("e", query) == [(-470003629, 2), (-470003629, 3)]
+        assert coordinator.read_all("e", "keytrudatm") == [(-980829253, 1)]
+        position = "2:470003629:e140d92924a03e2d8918f965344a796d"
+        fields, page = coordinator.listing(f"SEARCH e 1 {position} keytruda")
+        assert fields == ["1271e937b934ec8c4a3f40271154fdb2", "-", "-"]
+        assert page == [["3", "470003629"]]
+
+        # This query has other words now, so going on with it could skip or repeat a match.
+        position = "1:1114360645:429790476634dbda8d810dd01c80fbeb"
+        reply = coordinator.ask(f"SEARCH e 1 {position} Keytruda™ melanoma")
+        assert reply == ["ERR", "wrong_position"]
+
+    check_old_edition()
+    assert editor.ok("PUT 2 Keytruda® in melanoma") == ["3"]
+    assert editor.ok("PUT 1 Keytruda™ in melanoma") == ["4"]
+    assert coordinator.ok("PUBLISH") == ["north:4"]
+    coordinator.ok("EDITION g north:4")
+    assert coordinator.read_all("g", "keytruda") == [(-133531392, article) for article in [1, 2, 3]]
+    check_old_edition()
+    shards["north"].terminate()
+    assert shards["north"].wait(30) == 0
 
 
 def check_full_shard(shards):
@@ -184,6 +225,7 @@ def main():
         for shard in shards.values():
             shard.terminate()
             assert shard.wait(30) == 0
+        check_old_data(shards)
         check_full_shard(shards)
     finally:
         for shard in shards.values():

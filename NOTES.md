@@ -12,6 +12,7 @@ None.
 6. What the shard has confirmed survives a crash, and half a summary is never used.
 7. Only a peer can speak for itself, only an editor can change articles, and only a coordinator can make, drop or search editions.
 8. A name is found, and scores the same, whether it's followed by ™, ℠, ® or a space.
+9. An edition that was made while ™ and ℠ were read as letters gives the same answers as it did then, to any query without those signs.
 
 ## Other rules that a user would notice
 - A coordinator decides when statistics are exchanged. It asks each shard to publish a summary, and then names the summaries that make up an edition. An edit is searchable only in an edition that's made after that.
@@ -20,6 +21,7 @@ None.
 - The score is BM25, with no stemming and no stop words.
 - A word is a run of letters and digits, without its case or accents, so "IL-6" is "il" and "6", and "Sjögren" is "sjogren". Only its first 200 bytes count. A query's repeated word counts once.
 - In an abstract or a query, ™, ℠ and ® each end the word before them, are no part of any word, and add nothing to an article's length. Other signs that stand for letters or digits are read as those, so "Ca²⁺" is "ca2" and "5㎎" is "5mg".
+- A query is split by today's rule in every edition, but a saved article keeps the words that it was saved with. A position from an earlier release gets `ERR wrong_position` if its query's words are now different.
 - A PUT that leaves an article's words as they were, or a DELETE of no article, makes no new revision. Only the words are kept, so an abstract can't be read back.
 - An article's number is from 1 to 2^53 - 1. Keeping it on just one shard is the editor's job. If two have it, it's counted twice, and both return it.
 - A summary is refused if a word isn't in the form above, or if no articles could have its counts. One that reuses its number with other counts gets `ERR conflict`.

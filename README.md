@@ -33,6 +33,12 @@ OK 1 f6ed63d2007afcdd38d4232be9700148 693147180 1:1049822123:100e1e66702599516bb
 1 1049822123
 ```
 
+## Upgrading
+The first release read ™ and ℠ as the letters "tm" and "sm", so it saved `Keytruda™` as the word `keytrudatm`. Its data still opens, and its articles keep the words that they were saved with.
+- **Articles with ™ or ℠ need sending again** before they can be found by those names. Then `PUBLISH` and make a new edition. A `PUT` makes a new revision only if the words differ, so it's safe to send every article.
+- **All shards need this release before their scores for such names agree.**
+- An older edition gives the same answers as before to any query without ™ or ℠. Queries are split by the new rule in every edition, so there `Keytruda™` means `keytruda`, and an article that was saved with the sign is found by `keytrudatm`.
+
 ## The protocol
 A request is a line of UTF-8, of up to 64 KiB. The first is `AUTH role token`, where the role is `editor`, `peer` or `coordinator`. A reply is `OK …` or `ERR reason`, and [src/refusal.stet](src/refusal.stet) explains each reason and says which ones close the connection. A write is confirmed only once it's on disk. After `ERR down` or no reply, send it again, since no request does its work twice.
 
@@ -65,6 +71,7 @@ An article matches if it has any of the query's words. Its score is BM25 (k1 = 1
 **Only tested**
 - An article scores the same on any shard. Two real shards, with generated edits, moves and crashes, give exactly the scores of one that holds everything, and agree with a plain model of BM25.
 - Confirmed writes survive crashes, power failures and a full disk, and callers who act at once don't disturb each other.
+- A name is found, and scores the same, whether it's followed by ™, ℠, ® or a space. Every other character is split as in the first release, and an edition that it saved keeps its answers to queries without ™ or ℠.
 - Splitting words, checking summaries, delivering them to peers, and who may do what.
 
 ## Size

@@ -38,6 +38,13 @@ pub fn sign_in(socket: net.Conn, line: [u8], tokens: Tokens) -> Caller {
 }
 
 pub fn Caller.may_make(self, request: Request) -> Bool {
+  // Each role may make all of its own requests, and no others.
+  claim result == match @role {
+    :editor => request is :put(_, _) | :delete(_)
+    :peer => request is :summary(_) | :shards
+    :coordinator => request is not :put(_, _) | :delete(_) | :summary(_)
+  }
+
   match request {
     :put(_, _) | :delete(_) => @role is :editor
     :summary(_) => @role is :peer

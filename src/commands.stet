@@ -6,6 +6,7 @@ import runtime
 import server/listener
 import server/rules
 import ./access { Caller }
+import ./articles { Articles }
 import ./protocol { Request }
 import ./refusal { Refusal }
 import ./search
@@ -14,6 +15,27 @@ import ./statistics { Name, Source, Statistics }
 
 // Returns the reply, without its last newline.
 pub fn run(edit connection: listener.Connection, caller: Caller, request: Request) -> Text {
+  proved require caller.may_make(request)
+
+  // Only an editor changes articles.
+  claim before Articles.put(_, _, _) { caller.role is :editor }
+  claim before Articles.delete(_, _) { caller.role is :editor }
+
+  // A summary is this shard's own, which a coordinator asked for, or else the calling peer's.
+  claim before Statistics.accept(_, source, _) {
+    if request is :publish {
+      caller.role is :coordinator
+    } else {
+      caller.role is :peer and source.shard == caller.name
+    }
+  }
+
+  // Only a coordinator forgets a peer, or makes, drops or searches an edition.
+  claim before Statistics.forget(_, _) { caller.role is :coordinator }
+  claim before Statistics.make_edition(_, _, _) { caller.role is :coordinator }
+  claim before Statistics.drop_edition(_, _) { caller.role is :coordinator }
+  claim before search.answer(_, _) { caller.role is :coordinator }
+
   match request {
     :put(article, text) => {
       if not has_room_for_articles() { fail Refusal.full }

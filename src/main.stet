@@ -12,11 +12,23 @@ import server/listener
 import server/rules
 import server/saved_state
 import ./access
+import ./articles { Articles }
+import ./commands
 import ./peers { Peers }
+import ./search
 import ./state { database }
-import ./statistics { Name }
+import ./statistics { Name, Statistics }
 import ./sweeper
 import ./talk
+
+// Only a request can do these, so the claims in `commands.run` on who may do what cover them all.
+claim never uses Articles.put except [commands.run]
+claim never uses Articles.delete except [commands.run]
+claim never uses Statistics.accept except [commands.run]
+claim never uses Statistics.forget except [commands.run]
+claim never uses Statistics.make_edition except [commands.run]
+claim never uses Statistics.drop_edition except [commands.run]
+claim never uses search.answer except [commands.run]
 
 data Options {
   name: Name,                 // what peers and coordinators call this shard

@@ -5,7 +5,7 @@ import ./articles { ArticleId, Revision }
 import ./paging { Match, PageSize }
 import ./search { Answer, Position, Query }
 import ./statistics { Name, Source, Sources }
-import ./summary { ArticleCount, Builder, Summary, TotalLength }
+import ./summary { ArticleCount, Builder, Summary, TotalLength, is_digest }
 
 pub const max_line_size = 64 << 10
 
@@ -24,6 +24,16 @@ pub type Request =
   | search(Query)
 
 pub fn parse(line: [u8]) -> Request? {
+  // A search goes on from the position in its line, and starts again only if that's `-`.
+  claim if result is some(:search(query)) {
+    line.word_list().get(3) is some(field)
+      and if query.position is some(position) {
+        parse_position(field) == position
+      } else {
+        field == "-"
+      }
+  }
+
   text = try line.utf8()
   if text.strip_prefix("PUT ") is some(rest) {
     (article, abstract) = rest.cut(' ')
@@ -69,6 +79,10 @@ fn parse_sources(labels: [Str]) -> Sources? {
   Sources.of(sources.sorted_by(source => source.shard[..]))
 }
 
+fn format_position(position: Position) -> Text {
+  "{position.after.article}:{position.after.score}:{position.tag}"
+}
+
 fn parse_position(text: Str) -> Position? {
   [article, score, tag] = text.split(':').list() else return none
   after = Match {
@@ -77,6 +91,15 @@ fn parse_position(text: Str) -> Position? {
   }
 
   Position { after, tag }
+}
+
+// A position that the shard has written is one field of a line, and reads back as it was.
+pub proof fn position_reads_back(position: Position) {
+  require is_digest(position.tag)
+
+  spec text = format_position(position)
+  claim parse_position(text) == position
+  claim text != "-" and text.bytes.word_list() == [text.bytes]
 }
 
 // Reads the lines that follow a summary's header. END can't be a word, since it's in capitals.
@@ -102,16 +125,32 @@ pub fn format_shard(source: Source, summary: Summary) -> Text {
 
 // A reply of several lines says how many follow its first, and then any other fields.
 pub fn listing(lines: [Text], fields: Str = "") -> Text {
-  "OK {lines.size}{fields}" + lines.map(line => "\n{line}").join("")
+  claim result == "OK {lines.size}{fields}".bytes + lines.flat_map(line => "\n{line}".bytes)
+
+  var reply = "OK {lines.size}{fields}"
+  for line in lines { reply.add("\n{line}") }
+  reply
 }
 
 pub fn format_answer(answer: Answer) -> Text {
+  // The reply has the page's own bound and position, if any is left, and then just its matches.
+  spec start = "OK {answer.page.matches.size} {answer.fingerprint}"
+  spec match_lines = answer.page.matches.flat_map(it => "\n{it.article} {it.score}".bytes)
+  claim if answer.page.rest is some(rest) {
+    position = format_position(Position { after: rest.position, tag: answer.tag })
+    result == "{start} {rest.bound} {position}".bytes + match_lines
+  } else {
+    result == "{start} - -".bytes + match_lines
+  }
+
   bound_and_position = match answer.page.rest {
-    some(rest) => "{rest.bound} {rest.position.article}:{rest.position.score}:{answer.tag}"
+    some(rest) =>
+      "{rest.bound} {format_position(Position { after: rest.position, tag: answer.tag })}"
     none => "- -"
   }
 
   lines = answer.page.matches.map(shown => "{shown.article} {shown.score}")
+  prove lines.flat_map(line => "\n{line}".bytes) == match_lines
   listing(lines, " {answer.fingerprint} {bound_and_position}")
 }
 

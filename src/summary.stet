@@ -49,8 +49,15 @@ fn parse_line(line: Str) -> (Str, ArticleCount)? {
   (word, try ArticleCount.of(try (try count).parse_digits(10)))
 }
 
-// Returns 32 hex digits.
-pub fn digest_of(text: Str) -> Text { codec.hex(sha256.sha256(text)[..16]) }
+pub spec fn is_digest(text: [u8]) -> Bool {
+  text.size == 32 and every byte in text { byte is '0'..='9' | 'a'..='f' }
+}
+
+pub fn digest_of(text: Str) -> Text {
+  claim is_digest(result)
+
+  codec.hex(sha256.sha256(text)[..16])
+}
 
 // The only way to make a Summary. It refuses counts that no set of articles could have.
 pub type Builder {

@@ -105,6 +105,8 @@ pub fn Articles.postings(self, word: Str, revision: Revision) -> List<Posting> {
 
 // Describes the current revision. It reads one index entry for each word, and no rows.
 pub fn Articles.summarize(self) -> Summary {
+  claim if succeeds { result.is_well_formed() }
+
   var word = ""
   var builder =
     Builder(@versions.count_by(it => it.until, no_end), @versions.sum_by(it => it.until, no_end))

@@ -104,6 +104,17 @@ pub proof fn position_reads_back(position: Position) {
 
 // Reads the lines that follow a summary's header. END can't be a word, since it's in capitals.
 pub fn read_summary(edit connection: listener.Connection, header: SummaryHeader) -> Summary {
+  // A summary is only returned once its END has been read, and has its header's totals.
+  claim if succeeds {
+    last listener.Connection.read_line returned line and line == "END"
+  }
+
+  claim if succeeds {
+    result.is_well_formed()
+      and result.articles == header.articles
+      and result.total_length == header.total_length
+  }
+
   var builder = Builder(header.articles, header.total_length)
   loop {
     line = connection.read_line(max_line_size)

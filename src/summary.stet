@@ -30,13 +30,27 @@ pub Summary is store.Row
 
 // Returns the number of articles that have the word, by a binary search of the listing.
 pub fn Summary.articles_with(self, word: Str) -> ArticleCount {
-  // Both ends are always at the start of a line.
+  claim if is_listing(@listing, @articles) { result == listed_count(@listing, word) }
+  claim terminates
+
   var low: Size = 0, high = @listing.size
   while low < high {
+    // Both ends are at the start of a line, and the word's line isn't outside them.
+    invariant high <= @listing.size
+    invariant if is_listing(@listing, @articles) {
+      (low == @listing.size or is_line_start(@listing, low))
+        and (high == @listing.size or is_line_start(@listing, high))
+        and every at in 0..@listing.size {
+          if is_line_of(@listing, at, word) { low <= at < high }
+        }
+    }
+
     middle = (low + high) / 2
     start = if @listing.bytes[..middle].find_last('\n') is some(at) { at + 1 } else { 0 }
     (line, _) = @listing[start..].cut('\n')
     (listed, count) = parse_line(line) else panic("a Builder wrote the line")
+    prove is_line_start(@listing, start)
+    prove listed == word_at(@listing, start) and count == count_at(@listing, start)
     if listed == word { return count }
     if listed < word { low = start + line.size + 1 } else { high = start }
   }
@@ -59,6 +73,8 @@ pub fn digest_of(text: Str) -> Text {
   codec.hex(sha256.sha256(text)[..16])
 }
 
+// ## Making a summary
+
 // The only way to make a Summary. It refuses counts that no set of articles could have.
 pub type Builder {
   articles: ArticleCount,
@@ -67,31 +83,129 @@ pub type Builder {
   last_word: Text = "",
   sum_of_counts: TotalLength = 0,
 }
+  claim is_listing(@listing, @articles)
+  claim every at in 0..@listing.size {
+    if is_line_start(@listing, at) { not @last_word.bytes.less(word_at(@listing, at)) }
+  }
 
 pub fn Builder.new(articles: ArticleCount, total_length: TotalLength) -> Builder {
+  claim every word: Text { listed_count(result.listing, word) == 0 }
+
   Builder { articles, total_length }
 }
 
 // The words have to come in byte order.
 pub fn Builder.add(edit self, word: Str, count: ArticleCount) {
+  // The word gets exactly this count, and no other word's changes.
+  claim if succeeds { listed_count(@listing, word) == count }
+  claim every other: Text {
+    if fails or other != word {
+      listed_count(@listing, other) == listed_count(old @listing, other)
+    }
+  }
+
+  claim @articles == old @articles and @total_length == old @total_length
+
+  // `is_word` rules these out too, but that depends on Unicode, and the listing mustn't.
+  is_one_field = not word.has(' ') and not word.has('\n')
   is_possible = 1 <= count <= @articles and @sum_of_counts + count <= @total_length
-  if not (is_possible and @last_word < word and words.is_word(word)) { fail Refusal.bad_summary }
+  if not (is_possible and is_one_field and @last_word < word and words.is_word(word)) {
+    fail Refusal.bad_summary
+  }
 
   line = "{word} {count}\n"
   if @listing.size + line.size > max_listing_size { fail Refusal.too_long }
+  proof added_line(@listing, word, count)
   @listing.add(line)
   @last_word = word
   @sum_of_counts += count
 }
 
 pub fn Builder.add_line(edit self, line: [u8]) {
+  claim if succeeds {
+    line.cut(' ').1?.parse_digits(10) == listed_count(@listing, line.cut(' ').0)
+  }
+
   text = line.utf8() else fail Refusal.bad_summary
   (word, count) = parse_line(text) else fail Refusal.bad_summary
   @add(word, count)
 }
 
 pub fn Builder.finish(take self) -> Summary {
+  claim if succeeds {
+    result.is_well_formed()
+      and result.listing == old @listing
+      and result.articles == old @articles
+      and result.total_length == old @total_length
+  }
+
   if @total_length > 0 and @listing.is_empty() { fail Refusal.bad_summary }
   digest = digest_of("{@articles} {@total_length} {digest_of(@listing)}")
   Summary { articles: @articles, total_length: @total_length, listing: take @listing, digest }
+}
+
+// ## What a listing says
+
+spec fn is_line_start(listing: [u8], at: Int) -> Bool {
+  0 <= at < listing.size and (at == 0 or listing[at - 1] == '\n')
+}
+
+spec fn line_at(listing: [u8], at: Int) -> [u8] {
+  if 0 <= at <= listing.size { listing[at..].cut('\n').0 } else { [] }
+}
+
+spec fn word_at(listing: [u8], at: Int) -> [u8] { line_at(listing, at).cut(' ').0 }
+
+spec fn count_at(listing: [u8], at: Int) -> Int {
+  line_at(listing, at).cut(' ').1?.parse_digits(10) else 0
+}
+
+spec fn is_line_of(listing: [u8], at: Int, word: [u8]) -> Bool {
+  is_line_start(listing, at) and word_at(listing, at) == word
+}
+
+// The count on the word's line, or 0 if it has none.
+pub spec fn listed_count(listing: [u8], word: [u8]) -> Int {
+  opaque
+
+  claim (result == 0 and every at in 0..listing.size { not is_line_of(listing, at, word) })
+    or any at in 0..listing.size {
+      is_line_of(listing, at, word) and result == count_at(listing, at)
+    }
+
+  found = range_list(0, listing.size).find_where(at => is_line_of(listing, at, word))
+  if found is some(at) { count_at(listing, at) } else { 0 }
+}
+
+// Whole lines, in order of their words, with counts that so many articles could have.
+pub spec fn is_listing(listing: [u8], articles: Int) -> Bool {
+  (listing.size == 0 or listing[listing.size - 1] == '\n')
+    and (every at in 0..listing.size {
+      if is_line_start(listing, at) { 1 <= count_at(listing, at) <= articles }
+    })
+    and every later in 0..listing.size {
+      every at in 0..later {
+        if is_line_start(listing, at) and is_line_start(listing, later) {
+          word_at(listing, at).less(word_at(listing, later))
+        }
+      }
+    }
+}
+
+pub spec fn Summary.is_well_formed(self) -> Bool {
+  is_listing(@listing, @articles) and is_digest(@digest)
+}
+
+// A line that's added at the end leaves the others as they were.
+proof fn added_line(listing: [u8], word: [u8], count: ArticleCount) {
+  require listing.size == 0 or listing[listing.size - 1] == '\n'
+  require not word.has(' '), not word.has('\n')
+
+  spec longer = listing + word + " " + signed_decimal(count) + "\n"
+  claim every at in 0..longer.size {
+    is_line_start(longer, at) == (is_line_start(listing, at) or at == listing.size)
+  }
+
+  claim every at in 0..listing.size { line_at(longer, at) == line_at(listing, at) }
+  claim word_at(longer, listing.size) == word and count_at(longer, listing.size) == count
 }

@@ -26,10 +26,13 @@ test "counts that no articles could have are refused" {
   expect summary_of(2, 4, ["a 2", "b 2"]) succeeds
   expect summary_of(2, 0, []) succeeds
 
-  line = each("a 1", "A 1", "0 1", "b-c 1", "b 0", "b 3", "b -1", "b", "b 1 1", "")
+  line = each("a 1", "A 1", "0 1", "b-c 1", "b 0", "b 3", "b -1", "b", "b 1 1", "", "b\nc 1")
   expect summary_of(2, 9, ["a 2", line]) fails :bad_summary
   expect summary_of(2, 3, ["a 2", "b 2"]) fails :bad_summary
   expect summary_of(2, 3, []) fails :bad_summary
+
+  var builder = Builder(2, 9)
+  expect builder.add_line([0xff, ' ', '1']) fails :bad_summary
 }
 
 test "the digest covers every count, and not how it was written" {

@@ -53,6 +53,11 @@ pub fn Statistics.accept(edit self, source: Source, summary: Frozen<Summary>) {
       and identical(held, summary)
   }
 
+  // The one that it replaces is gone, unless an edition has it.
+  claim if is_newer and old @newest.row(source.shard) is some(replaced) {
+    @summaries.row((source.shard, replaced)) is none or @is_used_by_edition(source.shard, replaced)
+  }
+
   // A late or repeated one changes nothing, and no shard's summary affects another's.
   claim if not is_newer { identical(self, old self) }
   claim @newest.differs_only_at(old @newest, source.shard)
@@ -76,6 +81,9 @@ pub fn Statistics.accept(edit self, source: Source, summary: Frozen<Summary>) {
 
 // Forgets a peer that has been retired, or whose numbers have started again.
 pub fn Statistics.forget(edit self, shard: Name) {
+  claim if succeeds { @newest.row(shard) is none } else { identical(self, old self) }
+  claim @newest.differs_only_at(old @newest, shard) and identical(@editions, old @editions)
+
   source = @newest_of(shard) else return
   if @is_in_edition(listed => listed.shard == shard) { fail Refusal.in_use }
   @newest.remove(shard)
@@ -122,6 +130,24 @@ pub fn Statistics.make_edition(edit self, name: Name, sources: Sources) -> Editi
 
   claim if succeeds { result.sources == sources and @editions.row(name) == result }
 
+  // A valid request is accepted, and a refusal gives a reason that's true.
+  claim if old @editions.row(name) is some(existing) {
+    identical(self, old self)
+      and if existing.sources == sources { succeeds } else { fails :conflict }
+  } else if sources.all(source => @newest.row(source.shard) == source.number) {
+    if old @editions.size() < 100 { succeeds } else { fails :too_many }
+  } else {
+    (fails :not_received
+        and sources.any(source => (@newest.row(source.shard) else -1) < source.number))
+      or (fails :stale
+        and sources.any(source => (@newest.row(source.shard) else -1) > source.number))
+  }
+
+  // A refusal changes nothing, and a new edition changes nothing else.
+  claim if fails { identical(self, old self) }
+  claim identical(self, Statistics { ..old self, editions: @editions })
+  claim @editions.differs_only_at(old @editions, name)
+
   if @editions.get(name) is some(existing) {
     if existing.sources != sources { fail Refusal.conflict }
     return existing
@@ -142,6 +168,9 @@ pub fn Statistics.make_edition(edit self, name: Name, sources: Sources) -> Editi
 
 // Does nothing if there's no such edition.
 pub fn Statistics.drop_edition(edit self, name: Name) {
+  claim @editions.row(name) is none and @editions.differs_only_at(old @editions, name)
+  claim identical(@newest, old @newest)
+
   edition = @editions.get(name) else return
   @editions.remove(name)
   for source in edition.sources { @remove_if_unused(source) }
@@ -157,4 +186,10 @@ pub fn Statistics.keeps_editions_of(self, before: Statistics) -> Bool {
     and @summaries.all_changes(before.summaries, (key, was, now) => {
       was is none or (now is none and not @is_in_edition(source => source.key() == key))
     })
+}
+
+spec fn Statistics.is_used_by_edition(self, shard: Name, number: Revision) -> Bool {
+  any name: Name {
+    @editions.row(name) is some(edition) and edition.sources.has(Source { shard, number })
+  }
 }

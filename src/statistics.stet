@@ -4,7 +4,9 @@
 import server/store
 import ./articles { Revision }
 import ./refusal { Refusal }
-import ./summary { Summary, digest_of }
+import ./summary { Summary, digest_of, hash, is_collision }
+
+part proofs/fingerprint
 
 // An edition keeps old summaries and articles in memory, so their number is limited.
 const max_editions = 100
@@ -143,6 +145,10 @@ pub fn Statistics.make_edition(edit self, name: Name, sources: Sources) -> Editi
         and sources.any(source => (@newest.row(source.shard) else -1) > source.number))
   }
 
+  claim if succeeds and not old @editions.has(name) {
+    result.fingerprint == hash(@manifest(sources))
+  }
+
   // A refusal changes nothing, and a new edition changes nothing else.
   claim if fails { identical(self, old self) }
   claim identical(self, Statistics { ..old self, editions: @editions })
@@ -188,8 +194,30 @@ pub fn Statistics.keeps_editions_of(self, before: Statistics) -> Bool {
     })
 }
 
+// ## What the claims mean
+
+pub spec fn Statistics.held(self, source: Source) -> Summary? {
+  if @summaries.row((source.shard, source.number)) is some(summary) { summary } else { none }
+}
+
+spec fn manifest_line(source: Source, summary: Summary?) -> [u8] {
+  source.shard.bytes + ":" + signed_decimal(source.number) + " " + (summary?.digest.bytes else [])
+}
+
+// What an edition's fingerprint is the hash of.
+spec fn Statistics.manifest(self, sources: [Source]) -> [u8] {
+  sources.map(source => manifest_line(source, @held(source))).join("\n")
+}
+
 spec fn Statistics.is_used_by_edition(self, shard: Name, number: Revision) -> Bool {
   any name: Name {
     @editions.row(name) is some(edition) and edition.sources.has(Source { shard, number })
+  }
+}
+
+// Its summaries are all here, and its fingerprint is theirs.
+pub spec fn Statistics.backs(self, edition: Edition) -> Bool {
+  edition.fingerprint == hash(@manifest(edition.sources)) and every source in edition.sources {
+    @held(source) is some(summary) and summary.is_well_formed()
   }
 }

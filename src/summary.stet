@@ -67,8 +67,20 @@ pub spec fn is_digest(text: [u8]) -> Bool {
   text.size == 32 and every byte in text { byte is '0'..='9' | 'a'..='f' }
 }
 
-pub fn digest_of(text: Str) -> Text {
+// The first half of the text's SHA-256, in hex.
+pub spec fn hash(text: [u8]) -> [u8] {
+  opaque
+
   claim is_digest(result)
+
+  codec.hex_of(sha256.sha256_of(text)[..16]).bytes
+}
+
+// Nobody knows of such a pair, and finding one would take about 2^64 tries.
+pub spec fn is_collision(a: [u8], b: [u8]) -> Bool { a != b and hash(a) == hash(b) }
+
+pub fn digest_of(text: Str) -> Text {
+  claim result == hash(text)
 
   codec.hex(sha256.sha256(text)[..16])
 }
@@ -193,7 +205,41 @@ pub spec fn is_listing(listing: [u8], articles: Int) -> Bool {
 }
 
 pub spec fn Summary.is_well_formed(self) -> Bool {
-  is_listing(@listing, @articles) and is_digest(@digest)
+  is_listing(@listing, @articles) and @digest == hash(@digested())
+}
+
+spec fn Summary.digested(self) -> [u8] {
+  signed_decimal(@articles) + " " + signed_decimal(@total_length) + " " + hash(@listing)
+}
+
+pub spec fn Summary.has_counts_of(self, other: Summary) -> Bool {
+  @articles == other.articles and @total_length == other.total_length and @listing == other.listing
+}
+
+pub spec fn Summary.collides_with(self, other: Summary) -> Bool {
+  is_collision(@digested(), other.digested()) or is_collision(@listing, other.listing)
+}
+
+// A digest depends on every count.
+pub proof fn digest_covers_counts(a: Summary, b: Summary) {
+  require a.is_well_formed(), b.is_well_formed()
+
+  claim if not a.collides_with(b) { (a.digest == b.digest) == a.has_counts_of(b) }
+
+  proof joined_parts_match(
+    signed_decimal(a.articles),
+    signed_decimal(a.total_length) + " " + hash(a.listing),
+    ' ',
+    signed_decimal(b.articles),
+    signed_decimal(b.total_length) + " " + hash(b.listing),
+  )
+  proof joined_parts_match(
+    signed_decimal(a.total_length),
+    hash(a.listing),
+    ' ',
+    signed_decimal(b.total_length),
+    hash(b.listing),
+  )
 }
 
 // A line that's added at the end leaves the others as they were.

@@ -59,6 +59,13 @@ pub fn Articles.new() -> Articles { Articles {} }
 
 // Adds an article, or replaces its text.
 pub fn Articles.put(edit self, article: ArticleId, text: Str) {
+  // The article has the new words from now on, and no other article or earlier revision changes.
+  claim if old @is_valid() {
+    @words_at(article, @revision) == words.words_of(text).join(" ")
+  }
+
+  claim if old @is_valid() { @is_valid() and @is_edit_of(old self, article) }
+
   new_version = Version { words: words.words_of(text).join(" ") }
   current = @current_version(article)
   if current is some((_, version)) and version == new_version { return }
@@ -70,15 +77,29 @@ pub fn Articles.put(edit self, article: ArticleId, text: Str) {
 
 // Does nothing if there's no such article.
 pub fn Articles.delete(edit self, article: ArticleId) {
+  claim if old @is_valid() { @words_at(article, @revision) is none }
+  claim if old @is_valid() { @is_valid() and @is_edit_of(old self, article) }
+
   (key, _) = @current_version(article) else return
   @revision += 1
   @end_version(key)
 }
 
 fn Articles.current_version(self, article: ArticleId) -> (VersionKey, Version)? {
+  claim if result is some((key, version)) {
+    key.0 == article and @versions.row(key) == version and version.until == no_end
+  } else if @is_valid() {
+    every added: Revision { @versions.row((article, added))?.until != no_end }
+  }
+
   var newest_first = @versions.all().under(article).reversed()
   newest = try newest_first.next()
   version = newest.value()
+  prove newest.key().0 == article and @versions.row(newest.key()) == version
+  prove every added: Revision {
+    if @versions.row((article, added)) is not none { added <= newest.key().1 }
+  }
+
   if version.until == no_end { (newest.key(), version) } else { none }
 }
 
@@ -154,4 +175,56 @@ pub fn Articles.keeps_history_of(self, before: Articles, published: [Revision]) 
     (some(current), some(ended)) =>
       current == Version { words: ended.words } and ended.until > before.revision
   })
+}
+
+// ## What a revision sees
+
+spec fn Articles.sees(self, article: ArticleId, added: Revision, revision: Int) -> Bool {
+  @versions.row((article, added)) is some(version) and added <= revision < version.until
+}
+
+// The article's words as they were at that revision, or none if there was no such article then.
+pub spec fn Articles.words_at(self, article: ArticleId, revision: Int) -> Text? {
+  opaque
+
+  claim if result is some(found) {
+    any added: Revision {
+      @sees(article, added, revision) and @versions.row((article, added))?.words == found
+    }
+  } else {
+    every added: Revision { not @sees(article, added, revision) }
+  }
+
+  seen = @versions.entries()
+    .first_where(((key, version)) => key.0 == article and key.1 <= revision < version.until)
+  if seen is some((_, version)) { version.words } else { none }
+}
+
+// No version is from a later revision, and each ends before its article's next one is added. So
+// a revision sees at most one version of an article.
+pub spec fn Articles.is_valid(self) -> Bool {
+  every article: ArticleId {
+    every added: Revision {
+      if @versions.row((article, added)) is some(version) {
+        added <= @revision
+          and (version.until == no_end or added < version.until <= @revision)
+          and every later: Revision {
+            if later > added and @versions.row((article, later)) is not none {
+              version.until <= later
+            }
+          }
+      }
+    }
+  }
+}
+
+// All that may have changed is this article, in a new revision.
+spec fn Articles.is_edit_of(self, before: Articles, edited: ArticleId) -> Bool {
+  before.revision <= @revision <= before.revision + 1 and every article: ArticleId {
+    every revision: Revision {
+      if article != edited or revision <= before.revision {
+        @words_at(article, revision) == before.words_at(article, min(revision, before.revision))
+      }
+    }
+  }
 }

@@ -32,13 +32,42 @@ data VersionIndexes { postings: store.Index<(Text, Int, Int, Int)>, until: store
 
 VersionIndexes is store.Indexes<VersionKey, Version> {
   fn add_keys(edit self, _key: VersionKey, version: Version) {
+    // Each of the version's words is indexed with its true count and length, and nothing else is.
+    claim every key: (Text, Int, Int, Int) {
+      (word, until, occurrences, length) = key
+      is_true = occurrences == occurrences_in(version.words, word) > 0
+        and length == length_of(version.words)
+      @postings.has(key) == (old @postings.has(key) or (is_true and until == version.until))
+    }
+
+    claim every until: Int {
+      @until.has(until) == (old @until.has(until) or until == version.until)
+    }
+
     var counts = Map<Text, Int>(), length: Size = 0
     for word in version.words.words() {
+      invariant length + _rest.remaining().size == length_of(version.words)
+      invariant every other: Text {
+        (counts.get(other) else 0) + _rest.remaining().count_of(other.bytes)
+          == occurrences_in(version.words, other)
+      }
+
+      invariant every _, count in counts { count > 0 }
+
       counts.increment(word)
       length += 1
     }
 
-    for word, count in counts { @postings.add((word, version.until, count, length)) }
+    for word, count in counts {
+      invariant every key: (Text, Int, Int, Int) {
+        is_done = counts.get(key.0) == key.2 and not _rest.has(key.0)
+        @postings.has(key)
+          == (old @postings.has(key) or (is_done and key.1 == version.until and key.3 == length))
+      }
+
+      @postings.add((word, version.until, count, length))
+    }
+
     @until.add_amount(version.until, length)
   }
 }
@@ -114,6 +143,10 @@ fn Articles.end_version(edit self, key: VersionKey) {
 
 // Returns the articles that had this word at that revision, which has to be one that's kept.
 pub fn Articles.postings(self, word: Str, revision: Revision) -> List<Posting> {
+  // A proof can't follow a walk of an index whose keys come from a loop, so this one is only
+  // tested.
+  tested claim if @is_valid() { @are_postings(result, word, revision) }
+
   var postings = List<Posting>()
   for row in @versions.all_by(it => it.postings).under(word).after((word, revision)) {
     (article, added) = row.key()
@@ -198,6 +231,25 @@ pub spec fn Articles.words_at(self, article: ArticleId, revision: Int) -> Text? 
   seen = @versions.entries()
     .first_where(((key, version)) => key.0 == article and key.1 <= revision < version.until)
   if seen is some((_, version)) { version.words } else { none }
+}
+
+pub spec fn length_of(text: [u8]) -> Int { text.word_list().size }
+
+pub spec fn occurrences_in(text: [u8], word: [u8]) -> Int { text.word_list().count_of(word) }
+
+// Every article that had the word at that revision is there once, with its true counts.
+pub spec fn Articles.are_postings(self, postings: [Posting], word: [u8], revision: Int) -> Bool {
+  postings.all_distinct(posting => posting.article)
+    and (every posting in postings {
+      @words_at(posting.article, revision) is some(text)
+        and posting.occurrences == occurrences_in(text, word) > 0
+        and posting.length == length_of(text)
+    })
+    and every article: ArticleId {
+      if @words_at(article, revision) is some(text) and occurrences_in(text, word) > 0 {
+        any posting in postings { posting.article == article }
+      }
+    }
 }
 
 // No version is from a later revision, and each ends before its article's next one is added. So

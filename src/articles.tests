@@ -59,3 +59,63 @@ test "the rule on history refuses a change to an earlier revision" {
 
   expect not after.keeps_history_of(before, [1])
 }
+
+// ## Against a plain copy of the articles at each revision
+
+// One word begins another, since the index is walked by prefixes.
+type Word = p5 | p53 | z
+type Abstract = List<Word> where it.size <= 5
+type Article = Int where 1 <= it <= 4
+type Library = Map<Article, Abstract>
+
+// `publish` keeps the current revision, `release` gives up an earlier one.
+type Step = put(Article, Abstract) | delete(Article) | publish | release(u8)
+type Steps = List<Step> where it.size <= 24
+
+fn expect_postings(articles: Articles, revision: Revision, library: Library) {
+  for word in Word.all {
+    expected = library.filter((_, text) => text.has(word)).map((article, text) => {
+      "{article}: {text.count(other => other == word)} of {text.size}"
+    })
+
+    expect articles.found(word.name, revision) == expected.sorted()
+  }
+}
+
+fn expect_summary(summary: Summary, library: Library) {
+  texts = library.values()
+  expect summary.articles == texts.size and summary.total_length == texts.sum(text => text.size)
+  for word in Word.all {
+    expect summary.articles_with(word.name) == texts.count(text => text.has(word))
+  }
+}
+
+test "each revision that's kept reads as it did, through any edits and sweeps" (steps: Steps) {
+  var articles = Articles(), published = List<Revision>()
+  var library = Library(), history: List<Library> = [Library()]
+  for step in steps {
+    match step {
+      :put(article, text) => {
+        articles.put(article, text.map(word => word.name).join(", "))
+        library[article] = text
+      }
+      :delete(article) => {
+        articles.delete(article)
+        library.swap_remove(article)
+      }
+      :publish => published.push_unique(articles.revision)
+      :release(at) => if published.size > 1 { published.remove(Int(at) % (published.size - 1)) }
+    }
+
+    if history.last() != library { history.push(library) }
+    expect articles.revision == history.size - 1
+    expect_summary(articles.summarize(), library)
+
+    articles.remove_versions(articles.unneeded_versions(published))
+    for revision, as_it_was in history {
+      if published.has(revision) or revision > (published.last() else -1) {
+        expect_postings(articles, revision, as_it_was)
+      }
+    }
+  }
+}

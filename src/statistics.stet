@@ -46,6 +46,8 @@ pub fn Statistics.new() -> Statistics { Statistics {} }
 
 // Makes this the shard's newest summary. Sending it again changes nothing.
 pub fn Statistics.accept(edit self, source: Source, summary: Frozen<Summary>) {
+  proved require summary.is_well_formed()
+
   // A summary with a higher number is always taken, exactly as it was sent.
   spec is_newer = (old @newest.row(source.shard) else -1) < source.number
   claim if is_newer {
@@ -69,6 +71,8 @@ pub fn Statistics.accept(edit self, source: Source, summary: Frozen<Summary>) {
     }
   }
 
+  claim if old @is_valid() { @is_valid() and @keeps_summaries_of(old self) }
+
   previous = @newest_of(source.shard)
   if previous is some(held) and held.number > source.number { fail Refusal.stale }
   if previous == source {
@@ -79,17 +83,20 @@ pub fn Statistics.accept(edit self, source: Source, summary: Frozen<Summary>) {
   @newest.put(source.shard, source.number)
   @summaries.put(source.key(), summary)
   if previous is some(replaced) { @remove_if_unused(replaced) }
+  proof keeps_manifests(old self, self)
 }
 
 // Forgets a peer that has been retired, or whose numbers have started again.
 pub fn Statistics.forget(edit self, shard: Name) {
   claim if succeeds { @newest.row(shard) is none } else { identical(self, old self) }
   claim @newest.differs_only_at(old @newest, shard) and identical(@editions, old @editions)
+  claim if old @is_valid() { @is_valid() and @keeps_summaries_of(old self) }
 
   source = @newest_of(shard) else return
   if @is_in_edition(listed => listed.shard == shard) { fail Refusal.in_use }
   @newest.remove(shard)
   @summaries.remove(source.key())
+  proof keeps_manifests(old self, self)
 }
 
 fn Statistics.is_in_edition(self, matches: fn(Source) -> Bool) -> Bool {
@@ -97,6 +104,10 @@ fn Statistics.is_in_edition(self, matches: fn(Source) -> Bool) -> Bool {
 }
 
 fn Statistics.remove_if_unused(edit self, source: Source) {
+  claim identical(@newest, old @newest) and identical(@editions, old @editions)
+  claim @summaries.differs_only_at(old @summaries, source.key())
+  claim if old @needs(source) { identical(self, old self) } else { @held(source) is none }
+
   is_used = @newest_of(source.shard) == source or @is_in_edition(listed => listed == source)
   if not is_used { @summaries.remove(source.key()) }
 }
@@ -153,6 +164,7 @@ pub fn Statistics.make_edition(edit self, name: Name, sources: Sources) -> Editi
   claim if fails { identical(self, old self) }
   claim identical(self, Statistics { ..old self, editions: @editions })
   claim @editions.differs_only_at(old @editions, name)
+  claim if old @is_valid() { @is_valid() and @keeps_summaries_of(old self) }
 
   if @editions.get(name) is some(existing) {
     if existing.sources != sources { fail Refusal.conflict }
@@ -176,10 +188,22 @@ pub fn Statistics.make_edition(edit self, name: Name, sources: Sources) -> Editi
 pub fn Statistics.drop_edition(edit self, name: Name) {
   claim @editions.row(name) is none and @editions.differs_only_at(old @editions, name)
   claim identical(@newest, old @newest)
+  claim if old @is_valid() { @is_valid() and @keeps_summaries_of(old self) }
 
   edition = @editions.get(name) else return
   @editions.remove(name)
-  for source in edition.sources { @remove_if_unused(source) }
+  spec before = self
+  for at, source in edition.sources {
+    invariant identical(@newest, before.newest) and identical(@editions, before.editions)
+    invariant every other: Source {
+      is_removed = edition.sources[..at].has(other) and not before.needs(other)
+      identical(@held(other), if is_removed { none } else { before.held(other) })
+    }
+
+    @remove_if_unused(source)
+  }
+
+  proof keeps_manifests(old self, self)
 }
 
 pub fn Statistics.edition(self, name: Name) -> Edition? { @editions.get(name) }
@@ -220,4 +244,36 @@ pub spec fn Statistics.backs(self, edition: Edition) -> Bool {
   edition.fingerprint == hash(@manifest(edition.sources)) and every source in edition.sources {
     @held(source) is some(summary) and summary.is_well_formed()
   }
+}
+
+spec fn Statistics.needs(self, source: Source) -> Bool {
+  @newest.row(source.shard) == source.number or @is_used_by_edition(source.shard, source.number)
+}
+
+// Just the summaries that are needed are here, and none is newer than its shard's newest.
+pub spec fn Statistics.is_valid(self) -> Bool {
+  (every source: Source {
+    if @held(source) is some(summary) {
+      @needs(source)
+        and summary.is_well_formed()
+        and source.number <= (@newest.row(source.shard) else -1)
+    } else {
+      not @needs(source)
+    }
+  })
+    and every name: Name {
+      if @editions.row(name) is some(edition) {
+        edition.fingerprint == hash(@manifest(edition.sources))
+      }
+    }
+}
+
+// No summary has been rewritten, and no shard's newest has gone back to an older one.
+pub spec fn Statistics.keeps_summaries_of(self, before: Statistics) -> Bool {
+  (every source: Source {
+    if before.held(source) is some(was) and @held(source) is some(now) { identical(now, was) }
+  })
+    and every shard: Name {
+      if before.newest.row(shard) is some(was) and @newest.row(shard) is some(now) { now >= was }
+    }
 }

@@ -89,3 +89,12 @@ proof fn manifest_line_reads_back(a: Source, ours: Summary?, b: Source, theirs: 
   )
   joined_parts_match(signed_decimal(a.number), one, ' ', signed_decimal(b.number), other)
 }
+
+proof fn keeps_manifests(before: Statistics, after: Statistics) {
+  claim every name: Name {
+    if after.editions.row(name) is some(edition)
+        and every source in edition.sources { identical(after.held(source), before.held(source)) } {
+      after.manifest(edition.sources) == before.manifest(edition.sources)
+    }
+  }
+}

@@ -196,8 +196,25 @@ pub fn Articles.unneeded_versions(self, published: [Revision]) -> List<VersionKe
   unneeded
 }
 
-pub fn Articles.remove_versions(edit self, keys: [VersionKey]) {
-  for key in keys { @versions.remove(key) }
+// The keys may come from a snapshot, so each is checked again.
+pub fn Articles.remove_unneeded(edit self, keys: [VersionKey], published: [Revision]) {
+  claim @revision == old @revision and @has_only_removed_unneeded(old self, published)
+
+  // Every published revision reads as it did, and so does any that could still be published.
+  claim if old @is_valid() {
+    @is_valid() and every revision: Revision {
+      if published.has(revision) or published.all(earlier => earlier < revision) {
+        @reads_as(old self, revision)
+      }
+    }
+  }
+
+  for key in keys {
+    invariant @revision == old @revision and @has_only_removed_unneeded(old self, published)
+
+    version = @versions.get(key) else continue
+    if not is_needed(key.1, version.until, published) { @versions.remove(key) }
+  }
 }
 
 // Whether a change has left the articles as they were at every revision that's kept.
@@ -270,6 +287,12 @@ pub spec fn Articles.is_valid(self) -> Bool {
   }
 }
 
+pub spec fn Articles.reads_as(self, other: Articles, revision: Revision) -> Bool {
+  every article: ArticleId {
+    @words_at(article, revision) == other.words_at(article, revision)
+  }
+}
+
 // All that may have changed is this article, in a new revision.
 spec fn Articles.is_edit_of(self, before: Articles, edited: ArticleId) -> Bool {
   before.revision <= @revision <= before.revision + 1 and every article: ArticleId {
@@ -278,5 +301,14 @@ spec fn Articles.is_edit_of(self, before: Articles, edited: ArticleId) -> Bool {
         @words_at(article, revision) == before.words_at(article, min(revision, before.revision))
       }
     }
+  }
+}
+
+spec fn Articles.has_only_removed_unneeded(self, before: Articles, published: [Revision]) -> Bool {
+  every key: VersionKey {
+    @versions.row(key) == before.versions.row(key)
+      or (@versions.row(key) is none
+        and before.versions.row(key) is some(was)
+        and not is_needed(key.1, was.until, published))
   }
 }

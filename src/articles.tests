@@ -2,6 +2,9 @@ fn Articles.found(self, word: Str, revision: Revision) -> List<Text> {
   @postings(word, revision).map(it => "{it.article}: {it.occurrences} of {it.length}").sorted()
 }
 
+// For tests that break the rule on history.
+pub fn remove_version(edit articles: Articles, key: VersionKey) { articles.versions.remove(key) }
+
 test "the articles can be read as they were at each revision" {
   var articles = Articles()
   articles.put(7, "Aspirin, and more aspirin")
@@ -43,6 +46,9 @@ test "a version is needed by a published revision that has it, and by any that m
   expect articles.unneeded_versions([]) == []
   expect articles.unneeded_versions([2]) == [(7, 1)]
   expect articles.unneeded_versions([2, 4]) == [(7, 1), (7, 3)]
+
+  articles.remove_unneeded([(7, 1), (7, 2), (7, 4), (8, 1)], [2, 4])
+  expect articles.versions.all().keys() == [(7, 2), (7, 3), (7, 4)]
 }
 
 test "the rule on history refuses a change to an earlier revision" {
@@ -111,7 +117,7 @@ test "each revision that's kept reads as it did, through any edits and sweeps" (
     expect articles.revision == history.size - 1
     expect_summary(articles.summarize(), library)
 
-    articles.remove_versions(articles.unneeded_versions(published))
+    articles.remove_unneeded(articles.unneeded_versions(published), published)
     for revision, as_it_was in history {
       if published.has(revision) or revision > (published.last() else -1) {
         expect_postings(articles, revision, as_it_was)

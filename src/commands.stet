@@ -53,7 +53,7 @@ pub fn run(edit connection: listener.Connection, caller: Caller, request: Reques
       shard = Name.of(caller.name) else fail Refusal.forbidden
       if shard == database.state().own_name() { fail Refusal.forbidden }
       summary = Frozen.of(protocol.read_summary(edit connection, header))
-      change(state => state.statistics.accept(Source { shard, number: header.number }, summary))
+      change(state => state.receive(Source { shard, number: header.number }, summary))
       "OK"
     }
     :publish => "OK {publish().label()}"
@@ -101,7 +101,7 @@ fn publish() -> Source {
       return newest
     }
 
-    state.statistics.accept(source, summary)
+    state.publish(source, summary)
     source
   })
 }

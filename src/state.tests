@@ -12,9 +12,29 @@ test "a change is refused if it removes a version that's needed" {
       state.articles.put(7, "aspirin")
     })
 
-    expect database.change(rules.no_caller(), (state, _) => state.articles.remove_versions([
-      (7, 1),
-    ])) fails error.Error { status: 500, .. }
+    expect database.change(rules.no_caller(), (state, tx) => {
+      tx.skip_proof()
+      articles.remove_version(edit state.articles, (7, 1))
+    }) fails error.Error { status: 500, .. }
+
     expect database.state().articles.postings("aspirin", 1).size == 1
+  }
+}
+
+test "a change is refused if it removes a summary that an edition has" {
+  with saved_state.Store = database.open_in("data") {
+    source = Source { shard: "here", number: 0 }
+    database.change(rules.no_caller(), (state, _) => {
+      state.set_name("here")
+      state.publish(source, Frozen.of(state.articles.summarize()))
+      _ = state.statistics.make_edition("e", [source])
+    })
+
+    expect database.change(rules.no_caller(), (state, tx) => {
+      tx.skip_proof()
+      statistics.remove_summary(edit state.statistics, source)
+    }) fails error.Error { status: 500, .. }
+
+    expect database.state().statistics.numbers_of("here") == [0]
   }
 }

@@ -123,7 +123,11 @@ pub fn Statistics.newest_sources(self) -> List<Source> {
 
 // The numbers of all of a shard's summaries that are kept.
 pub fn Statistics.numbers_of(self, shard: Name) -> List<Revision> {
-  @summaries.all().under(shard).map(row => row.key().1)
+  claim every number: Revision {
+    result.has(number) == (@held(Source { shard, number }) is not none)
+  }
+
+  @summaries.all().under(shard).keys().map(key => key.1)
 }
 
 // The source has to be a shard's newest, or in an edition.
@@ -188,6 +192,11 @@ pub fn Statistics.make_edition(edit self, name: Name, sources: Sources) -> Editi
 pub fn Statistics.drop_edition(edit self, name: Name) {
   claim @editions.row(name) is none and @editions.differs_only_at(old @editions, name)
   claim identical(@newest, old @newest)
+  claim every key: (Name, Revision) {
+    identical(@summaries.row(key), old @summaries.row(key))
+      or (@summaries.row(key) is none and not @is_used_by_edition(key.0, key.1))
+  }
+
   claim if old @is_valid() { @is_valid() and @keeps_summaries_of(old self) }
 
   edition = @editions.get(name) else return
@@ -195,9 +204,10 @@ pub fn Statistics.drop_edition(edit self, name: Name) {
   spec before = self
   for at, source in edition.sources {
     invariant identical(@newest, before.newest) and identical(@editions, before.editions)
-    invariant every other: Source {
+    invariant every key: (Name, Revision) {
+      other = Source { shard: key.0, number: key.1 }
       is_removed = edition.sources[..at].has(other) and not before.needs(other)
-      identical(@held(other), if is_removed { none } else { before.held(other) })
+      identical(@summaries.row(key), if is_removed { none } else { before.summaries.row(key) })
     }
 
     @remove_if_unused(source)

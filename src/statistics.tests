@@ -1,3 +1,8 @@
+// For tests that break the rule on editions.
+pub fn remove_summary(edit statistics: Statistics, source: Source) {
+  statistics.summaries.remove(source.key())
+}
+
 test "there's room for a hundred editions" {
   var statistics = Statistics()
   for i in 0..100 { expect statistics.make_edition("e{i}", []) succeeds }

@@ -31,6 +31,8 @@ fn sweep() {
     () => snapshot.articles.unneeded_versions(snapshot.published_revisions())
   ) else return
   for batch in unneeded.chunks(batch_size) {
-    database.change(rules.no_caller(), (state, _) => state.articles.remove_versions(batch))
+    database.change(rules.no_caller(), (state, _) => {
+      state.articles.remove_unneeded(batch, state.published_revisions())
+    })
   }
 }

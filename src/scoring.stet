@@ -30,6 +30,10 @@ type Rarity = Int where 0 <= it <= 30 * billion
 pub type Scorer { rarity: Rarity, articles: OverallCount, total_length: OverallLength }
 
 pub fn Scorer.new(statistics: WordStatistics) -> Scorer {
+  claim result.articles == statistics.articles and result.total_length == statistics.total_length
+  claim result.rarity == rarity_of(statistics.articles, statistics.articles_with_word)
+  claim never panics
+
   WordStatistics { articles, total_length, articles_with_word } = statistics
 
   // This is ln(1 + (articles - with_word + 0.5) / (with_word + 0.5)), which is never negative.
@@ -40,6 +44,8 @@ pub fn Scorer.new(statistics: WordStatistics) -> Scorer {
 // What the word adds to the score of an article that has it.
 pub fn Scorer.score(self, occurrences: Length, length: Length) -> Size {
   require occurrences > 0, @total_length > 0
+
+  claim result == bm25(@rarity, @articles, @total_length, occurrences, length)
 
   // Repeating a word can't lift an article without limit, and nothing can overflow.
   claim result * 10 <= @rarity * 22
@@ -53,22 +59,78 @@ pub fn Scorer.score(self, occurrences: Length, length: Length) -> Size {
 
 // In billionths. Squaring a number from 1 to 2 doubles its logarithm, which gives that one's next
 // binary digit.
-fn ln_of_ratio(top: Int, bottom: Int) -> Int {
-  require 0 < bottom <= top
+fn ln_of_ratio(top: Int, bottom: Int) -> Rarity {
+  require 0 < bottom <= top < 1 << 43
+  claim never panics
+  claim terminates
 
   var log_2 = 0, divisor = i128(bottom)
   while top >= 2 * divisor {
+    invariant 0 <= log_2 <= 42 and 1 << log_2 <= divisor <= top
+
     divisor *= 2
     log_2 += 1
   }
 
   var ratio = u64((i128(top) << ratio_places) / divisor)
-  for _ in 0..log_places {
+  for place in 0..log_places {
+    invariant 0 <= log_2 < 43 << place and ratio < 2 << ratio_places
+
     square = u64((i128(ratio) * ratio) >> ratio_places)
     has_reached_two = square >= 2 << ratio_places
     ratio = if has_reached_two { square / 2 } else { square }
     log_2 = 2 * log_2 + Int(has_reached_two)
   }
 
-  Int((i128(log_2) * ln_2_in_trillionths / 1000) >> log_places)
+  Rarity((i128(log_2) * ln_2_in_trillionths / 1000) >> log_places)
+}
+
+// ## What the claims mean
+
+// The logarithm is the code's own. A proof needs only that it depends on nothing but these counts.
+spec fn rarity_of(articles: Int, with_word: Int) -> Int {
+  opaque
+  if 0 <= with_word <= articles <= max_shards * max_articles {
+    ln_of_ratio(2 * articles + 2, 2 * with_word + 1)
+  } else {
+    0
+  }
+}
+
+// rarity * times * (k1 + 1) / (times + k1 * (1 - b + b * length / average length)), rounded down.
+spec fn bm25(rarity: Int, articles: Int, total_length: Int, times: Int, length: Int) -> Int {
+  top = rarity * times * 220 * total_length
+  bottom = 100 * times * total_length + 30 * total_length + 90 * length * articles
+  if bottom > 0 { top / bottom } else { 0 }
+}
+
+// Having a word more often never counts against an article, and padding it out never helps it.
+pub proof fn score_is_fair(
+  scorer: Scorer,
+  times: Length,
+  length: Length,
+  more_times: Length,
+  shorter: Length,
+) {
+  require 0 < times <= more_times, shorter <= length, scorer.total_length > 0
+
+  claim scorer.score(times, length) <= scorer.score(more_times, length)
+  claim scorer.score(times, length) <= scorer.score(times, shorter)
+
+  weight = scorer.rarity * 220 * scorer.total_length
+  damping = 30 * scorer.total_length + 90 * length * scorer.articles
+  fraction_rises(weight, 100 * scorer.total_length, damping, times, more_times)
+}
+
+proof fn fraction_rises(weight: Int, slope: Int, damping: Int, x: Int, y: Int) {
+  require weight >= 0, slope > 0, damping >= 0, 0 < x <= y
+
+  claim weight * x / (slope * x + damping) <= weight * y / (slope * y + damping)
+
+  quotient = weight * x / (slope * x + damping)
+  prove quotient >= 0 and quotient * (slope * x + damping) <= weight * x
+  prove quotient * damping <= (weight - quotient * slope) * x
+  prove weight - quotient * slope >= 0
+  prove (weight - quotient * slope) * x <= (weight - quotient * slope) * y
+  prove quotient * (slope * y + damping) <= weight * y
 }

@@ -45,3 +45,15 @@ test "the arithmetic doesn't change" {
   statistics = WordStatistics { articles: 1000, total_length: 200_000, articles_with_word: 10 }
   expect Scorer(statistics).score(3, 150) == 7_566_969_772
 }
+
+test "a word never counts for more because more articles have it" (counts: [OverallCount; 3]) {
+  [rare, common, articles] = counts.sorted() else panic("there are three")
+  for with_word in [min(rare + 1, common), common] {
+    expect Scorer(WordStatistics {
+      articles,
+      total_length: 1,
+      articles_with_word: with_word,
+    }).rarity
+      <= Scorer(WordStatistics { articles, total_length: 1, articles_with_word: rare }).rarity
+  }
+}

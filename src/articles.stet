@@ -312,3 +312,12 @@ spec fn Articles.has_only_removed_unneeded(self, before: Articles, published: [R
         and not is_needed(key.1, was.until, published))
   }
 }
+
+// What's tested of `postings`. The proofs about searching take it as their condition.
+pub spec fn Articles.is_indexed(self) -> Bool {
+  every word: Text {
+    every revision: Revision {
+      if @postings(word, revision) returns found { @are_postings(found, word, revision) }
+    }
+  }
+}

@@ -24,10 +24,14 @@ pub data WordStatistics {
 } where articles_with_word <= articles
 
 // In billionths. The rarest possible word has ln(2 * 256 * 10^10), which is under 30.
-type Rarity = Int where 0 <= it <= 30 * billion
+pub type Rarity = Int where 0 <= it <= 30 * billion
 
 // Scores one word in many articles.
-pub type Scorer { rarity: Rarity, articles: OverallCount, total_length: OverallLength }
+pub type Scorer {
+  pub readonly rarity: Rarity,
+  pub readonly articles: OverallCount,
+  pub readonly total_length: OverallLength,
+}
 
 pub fn Scorer.new(statistics: WordStatistics) -> Scorer {
   claim result.articles == statistics.articles and result.total_length == statistics.total_length
@@ -88,7 +92,7 @@ fn ln_of_ratio(top: Int, bottom: Int) -> Rarity {
 // ## What the claims mean
 
 // The logarithm is the code's own. A proof needs only that it depends on nothing but these counts.
-spec fn rarity_of(articles: Int, with_word: Int) -> Int {
+pub spec fn rarity_of(articles: Int, with_word: Int) -> Int {
   opaque
   if 0 <= with_word <= articles <= max_shards * max_articles {
     ln_of_ratio(2 * articles + 2, 2 * with_word + 1)
@@ -98,7 +102,8 @@ spec fn rarity_of(articles: Int, with_word: Int) -> Int {
 }
 
 // rarity * times * (k1 + 1) / (times + k1 * (1 - b + b * length / average length)), rounded down.
-spec fn bm25(rarity: Int, articles: Int, total_length: Int, times: Int, length: Int) -> Int {
+pub spec fn bm25(rarity: Int, articles: Int, total_length: Int, times: Int, length: Int) -> Int {
+  opaque
   top = rarity * times * 220 * total_length
   bottom = 100 * times * total_length + 30 * total_length + 90 * length * articles
   if bottom > 0 { top / bottom } else { 0 }

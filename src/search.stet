@@ -1,12 +1,14 @@
 // Scores this shard's articles against an edition.
-import ./articles { ArticleId }
+import ./articles { ArticleId, Posting, Revision, length_of, occurrences_in }
 import ./paging { Match, Page, PageSize }
 import ./refusal { Refusal }
-import ./scoring { Scorer, WordStatistics }
+import ./scoring { Scorer, WordStatistics, bm25, rarity_of }
 import ./state { State }
-import ./statistics { Edition, Name }
-import ./summary { Summary, digest_of }
+import ./statistics { Edition, Name, Source, Statistics }
+import ./summary { Summary, digest_of, listed_count }
 import ./words
+
+part proofs/scores
 
 // `tag` ties a position to an edition's statistics and a query's words. Any other ranking would put
 // different matches before it.
@@ -31,25 +33,131 @@ pub fn answer(state: State, query: Query) -> Answer {
 
 // The articles are read as they were at the revision that the edition's own summary describes.
 fn score_articles(state: State, edition: Edition, query_words: [Text]) -> Map<ArticleId, Size> {
-  own = edition.sources.first_where(source => source.shard == state.own_name())
+  spec is_sound = state.statistics.backs(edition) and state.articles.is_indexed()
+  claim if is_sound { are_scores(result, state, edition, query_words) }
+
+  own_name = state.own_name()
+  own = edition.sources.first_where(source => source.shard == own_name)
     else panic("an edition is refused unless it includes this shard")
   summaries = edition.sources.map(source => state.statistics.summary(source))
   var scores = Map<ArticleId, Size>()
-  for word in query_words {
+  for at, word in query_words {
+    invariant if is_sound { are_scores(scores, state, edition, query_words[..at]) }
+
+    spec before = scores
     scorer = Scorer(overall_statistics(summaries, word))
-    for posting in state.articles.postings(word, own.number) {
-      scores.get_or_insert(posting.article, 0) += scorer.score(posting.occurrences, posting.length)
+    postings = state.articles.postings(word, own.number)
+    add_word(edit scores, scorer, postings)
+
+    proof adds_up(state.statistics, edition.sources, summaries, word)
+    prove if is_sound {
+      are_scores(scores, state, edition, query_words[..at] + [word])
+    } by {
+      prove own_revision(state, edition) == own.number
+      scores_one_more_word(
+        state,
+        edition,
+        query_words[..at],
+        word,
+        scorer,
+        postings,
+        before,
+        scores,
+      )
     }
+
+    prove query_words[..at + 1] == query_words[..at] + [word]
   }
 
   scores
 }
 
+fn add_word(edit scores: Map<ArticleId, Size>, scorer: Scorer, postings: [Posting]) {
+  spec is_distinct = postings.all_distinct(posting => posting.article)
+  claim if is_distinct { has_added(old scores, scores, scorer, postings) }
+
+  for at, posting in postings {
+    invariant if is_distinct { has_added(old scores, scores, scorer, postings[..at]) }
+
+    scores.get_or_insert(posting.article, 0) += scorer.score(posting.occurrences, posting.length)
+  }
+}
+
 // This shard's summary counts just as a peer's does.
 fn overall_statistics(summaries: [Frozen<Summary>], word: Str) -> WordStatistics {
+  claim result.articles == summaries.sum(summary => summary.articles)
+  claim result.total_length == summaries.sum(summary => summary.total_length)
+  claim if every summary in summaries { summary.is_well_formed() } {
+    result.articles_with_word == summaries.sum(summary => listed_count(summary.listing, word))
+  }
+
   WordStatistics {
     articles: summaries.sum(summary => Int(summary.articles)),
     total_length: summaries.sum(summary => Int(summary.total_length)),
     articles_with_word: summaries.sum(summary => Int(summary.articles_with(word))),
+  }
+}
+
+// ## What an article's score is
+
+spec data Totals { articles: Int, total_length: Int, with_word: Int }
+
+// Each of these summaries counts once, and no other counts at all.
+spec fn totals(statistics: Statistics, sources: [Source], word: [u8]) -> Totals {
+  Totals {
+    articles: sources.sum(source => statistics.held(source)?.articles else 0),
+    total_length: sources.sum(source => statistics.held(source)?.total_length else 0),
+    with_word: sources.sum(source => listed_count(statistics.held(source)?.listing else "", word)),
+  }
+}
+
+spec fn word_score(overall: Totals, text: [u8], word: [u8]) -> Int {
+  times = occurrences_in(text, word)
+  rarity = rarity_of(overall.articles, overall.with_word)
+  if times == 0 {
+    0
+  } else {
+    bm25(rarity, overall.articles, overall.total_length, times, length_of(text))
+  }
+}
+
+// It's none if there's no such article, or it has none of the words. Nothing here says which shard
+// holds it.
+spec fn score_of(
+  statistics: Statistics,
+  sources: [Source],
+  query_words: [Text],
+  found: Text?,
+) -> Int? {
+  opaque
+
+  claim if query_words.size == 0 { result is none }
+
+  text = try found
+  if query_words.all(word => occurrences_in(text, word) == 0) { return none }
+  query_words.sum(word => word_score(totals(statistics, sources, word), text, word))
+}
+
+// The revision that the edition has from this shard.
+spec fn own_revision(state: State, edition: Edition) -> Revision? {
+  edition.sources.first_where(source => state.has_name(source.shard))?.number
+}
+
+spec fn text_in(state: State, edition: Edition, article: ArticleId) -> Text? {
+  state.articles.words_at(article, try own_revision(state, edition))
+}
+
+spec fn score_in(state: State, edition: Edition, query_words: [Text], article: ArticleId) -> Int? {
+  score_of(state.statistics, edition.sources, query_words, text_in(state, edition, article))
+}
+
+spec fn are_scores(
+  scores: Map<ArticleId, Size>,
+  state: State,
+  edition: Edition,
+  query_words: [Text],
+) -> Bool {
+  every article: ArticleId {
+    scores.get(article) == score_in(state, edition, query_words, article)
   }
 }

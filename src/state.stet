@@ -116,3 +116,5 @@ pub spec fn State.follows(self, before: State) -> Bool {
       }
     }
 }
+
+pub spec fn State.has_name(self, name: Name) -> Bool { @name == name }

@@ -13,17 +13,17 @@ pub data Rest { bound: Size, position: Match }
 pub data Page { matches: List<Match>, rest: Rest? }
 
 // The order that the protocol promises: a higher score first, and then a lower article number.
-spec fn is_ahead(a: Match, b: Match) -> Bool {
+pub spec fn is_ahead(a: Match, b: Match) -> Bool {
   a.score > b.score or (a.score == b.score and a.article < b.article)
 }
 
-spec fn is_past(position: Match?, candidate: Match) -> Bool {
+pub spec fn is_past(position: Match?, candidate: Match) -> Bool {
   position is not some(last) or is_ahead(last, candidate)
 }
 
 fn Match.rank(self) -> (Int, Int) { (-@score, @article) }
 
-spec fn is_ranking(matches: [Match]) -> Bool {
+pub spec fn is_ranking(matches: [Match]) -> Bool {
   every j in 0..matches.size {
     every i in 0..j { is_ahead(matches[i], matches[j]) }
   }

@@ -1,14 +1,14 @@
 // Scores this shard's articles against an edition.
 import ./articles { ArticleId, Posting, Revision, length_of, occurrences_in }
-import ./paging { Match, Page, PageSize }
+import ./paging { Match, Page, PageSize, is_ahead, is_past, is_ranking }
 import ./refusal { Refusal }
 import ./scoring { Scorer, WordStatistics, bm25, rarity_of }
 import ./state { State }
 import ./statistics { Edition, Name, Source, Statistics }
-import ./summary { Summary, digest_of, listed_count }
+import ./summary { Summary, digest_of, is_digest, listed_count }
 import ./words
 
-part proofs/scores
+part proofs/answers, proofs/scores
 
 // `tag` ties a position to an edition's statistics and a query's words. Any other ranking would put
 // different matches before it.
@@ -19,11 +19,40 @@ pub data Query { edition: Name, size: PageSize, position: Position?, text: Text 
 // `tag` is for the position that follows the page.
 pub data Answer { fingerprint: Text, tag: Text, page: Page }
 
-// An article matches if it has any of the query's words. A repeated word counts once.
+// An article matches if it has any of the query's words.
 pub fn answer(state: State, query: Query) -> Answer {
+  // A search is refused only if there's no such edition, or the position has another tag.
+  claim if state.statistics.edition(query.edition) is some(edition) {
+    tag = tag_for(edition, distinct_words(query.text))
+    if query.position is some(position) and position.tag != tag {
+      fails :wrong_position
+    } else {
+      succeeds
+        and result.fingerprint == edition.fingerprint
+        and result.tag == tag
+        and is_digest(tag)
+    }
+  } else {
+    fails :no_edition
+  }
+
+  // The page has the best matches after the position, with their true scores.
+  claim if succeeds
+      and is_sound(state)
+      and state.statistics.edition(query.edition) is some(edition) {
+    is_page(
+      result.page,
+      state,
+      edition,
+      distinct_words(query.text),
+      query.position?.after,
+      query.size,
+    )
+  }
+
   edition = state.statistics.edition(query.edition) else fail Refusal.no_edition
-  query_words = Set.of(words.words_of(query.text)).keys().sorted()
-  tag = digest_of("{edition.fingerprint} {query_words.join(" ")}")
+  query_words = distinct_words(query.text)
+  tag = tag_for(edition, query_words)
   if query.position is some(position) and position.tag != tag { fail Refusal.wrong_position }
 
   scores = score_articles(state, edition, query_words)
@@ -31,10 +60,22 @@ pub fn answer(state: State, query: Query) -> Answer {
   Answer { fingerprint: edition.fingerprint, tag, page }
 }
 
+// A repeated word counts once, and the words' order doesn't count.
+fn distinct_words(text: Str) -> List<Text> {
+  claim every word: Text { result.has(word) == words.words_of(text).has(word) }
+  claim every i in 1..result.size { result[i - 1] < result[i] }
+
+  Set.of(words.words_of(text)).keys().sorted()
+}
+
+fn tag_for(edition: Edition, query_words: [Text]) -> Text {
+  digest_of("{edition.fingerprint} {query_words.join(" ")}")
+}
+
 // The articles are read as they were at the revision that the edition's own summary describes.
 fn score_articles(state: State, edition: Edition, query_words: [Text]) -> Map<ArticleId, Size> {
-  spec is_sound = state.statistics.backs(edition) and state.articles.is_indexed()
-  claim if is_sound { are_scores(result, state, edition, query_words) }
+  spec can_score = state.statistics.backs(edition) and state.articles.is_indexed()
+  claim if can_score { are_scores(result, state, edition, query_words) }
 
   own_name = state.own_name()
   own = edition.sources.first_where(source => source.shard == own_name)
@@ -42,7 +83,7 @@ fn score_articles(state: State, edition: Edition, query_words: [Text]) -> Map<Ar
   summaries = edition.sources.map(source => state.statistics.summary(source))
   var scores = Map<ArticleId, Size>()
   for at, word in query_words {
-    invariant if is_sound { are_scores(scores, state, edition, query_words[..at]) }
+    invariant if can_score { are_scores(scores, state, edition, query_words[..at]) }
 
     spec before = scores
     scorer = Scorer(overall_statistics(summaries, word))
@@ -50,7 +91,7 @@ fn score_articles(state: State, edition: Edition, query_words: [Text]) -> Map<Ar
     add_word(edit scores, scorer, postings)
 
     proof adds_up(state.statistics, edition.sources, summaries, word)
-    prove if is_sound {
+    prove if can_score {
       are_scores(scores, state, edition, query_words[..at] + [word])
     } by {
       prove own_revision(state, edition) == own.number
@@ -160,4 +201,40 @@ spec fn are_scores(
   every article: ArticleId {
     scores.get(article) == score_in(state, edition, query_words, article)
   }
+}
+
+// Every change is proved to keep the first of these. The second is only tested.
+spec fn is_sound(state: State) -> Bool { state.is_valid() and state.articles.is_indexed() }
+
+// What `paging.page_of` claims, with the edition's scores in place of given ones.
+spec fn is_page(
+  page: Page,
+  state: State,
+  edition: Edition,
+  query_words: [Text],
+  position: Match?,
+  size: Int,
+) -> Bool {
+  is_ranking(page.matches)
+    and page.matches.size <= size
+    and (every shown in page.matches {
+      score_in(state, edition, query_words, shown.article) == shown.score
+        and is_past(position, shown)
+    })
+    and (every other: Match {
+      is_match = score_in(state, edition, query_words, other.article) == other.score
+      if is_match and is_past(position, other) and not page.matches.has(other) {
+        page.rest is some(rest) and is_ahead(rest.position, other) and other.score <= rest.bound
+      }
+    })
+    and if page.rest is some(rest) {
+      page.matches.size == size
+        and page.matches.last() == rest.position
+        and any article: ArticleId {
+          score_in(state, edition, query_words, article) == rest.bound
+            and is_ahead(rest.position, Match { article, score: rest.bound })
+        }
+    } else {
+      true
+    }
 }

@@ -1,6 +1,7 @@
 // Runs three copies of the real main. Two peers divide the articles between them, and a third holds
 // them all. Their answers are compared with each other's, and with a plain model.
 import net
+import random
 import server/scenarios { HostProcess, close, connect_to, start_command, wait, write_bytes }
 import ./main
 
@@ -32,33 +33,66 @@ fn Shard.ask(self, role: Str, request: Str) -> List<Text> {
   reply.lines().map(line => copy line)
 }
 
-// Follows the positions to the end, and returns each match as its score and its article.
-fn Shard.read_all(self, edition: Int, page_size: Int, ending: Ending) -> List<(Int, Int)> {
-  var matches = List<(Int, Int)>(), position = "-", bound = ""
-  loop {
-    reply = @ask("coordinator", "SEARCH e{edition} {page_size} {position} {text_of(query, ending)}")
-    for at, line in reply[1..] {
-      [article, score] = line.words().list() else panic("not a match")
-      if at == 0 and position != "-" { expect score == bound }
-      matches.push((score.to_int() else panic("no score"), article.to_int() else panic("no id")))
-    }
+// Someone who's paging through a query's matches. Each match is its score and its article.
+data Reader {
+  shard: Shard,
+  edition: Int,
+  text: Text,
+  matches: List<(Int, Int)> = [],
+  position: Text? = "-",
+  bound: Text = "",
+}
 
-    [_, _, _, next_bound, next] = reply[0].words().list() else panic("not a page")
-    if next == "-" { return matches }
-    position = next
-    bound = next_bound
+fn Reader.read_page(edit self, size: Int) {
+  position = @position else return
+  reply = @shard.ask("coordinator", "SEARCH e{@edition} {size} {position} {@text}")
+  for at, line in reply[1..] {
+    [article, score] = line.words().list() else panic("not a match")
+    if at == 0 and position != "-" { expect score == @bound }
+    @matches.push((score.to_int() else panic("no score"), article.to_int() else panic("no id")))
   }
+
+  [_, _, _, bound, next] = reply[0].words().list() else panic("not a page")
+  @position = if next == "-" { none } else { some(next) }
+  @bound = bound
+}
+
+// Follows the positions to the end.
+fn Reader.read_rest(take self, page_size: Int) -> List<(Int, Int)> {
+  while @position is not none { @read_page(page_size) }
+  take @matches
+}
+
+fn Shard.read_all(self, edition: Int, page_size: Int, text: Str) -> List<(Int, Int)> {
+  Reader { shard: self, edition, text }.read_rest(page_size)
 }
 
 // ## The model
 
-// With so few words and articles, there are many ties and replacements.
-type Word = aspirin | bleeding | clot
-type Abstract = List<Word> where it.size <= 4
-type Article = Int where 1 <= it <= 6
+// The named words are common, so there are many ties. Some begin alike, and some aren't ASCII.
+type GeneNumber = Int where 0 <= it < 300
+type Word = aspirin | bleeding | clot | clots | sjogren | beta | sequence | gene(GeneNumber)
+type Abstract = List<Word> where it.size <= 12
+type Article = Int where 1 <= it <= 60
 type Library = Map<Article, Abstract>
+type Query = List<Word> where 1 <= it.size <= 6
 
-const query: List<Word> = [:aspirin, :clot]
+// Every edition is searched for this, as well as for a query of the round's own.
+const usual_query: Query = [:aspirin, :clot]
+
+// A word is spelled in two ways, which mustn't be told apart.
+fn Word.spelling(self, is_plain: Bool) -> Text {
+  match self {
+    :aspirin => if is_plain { "aspirin" } else { "Aspirin" }
+    :bleeding => if is_plain { "bleeding" } else { "bleed\u{ad}ing" }
+    :clot => if is_plain { "clot" } else { "CLOT" }
+    :clots => if is_plain { "clots" } else { "(clots)" }
+    :sjogren => if is_plain { "sjogren" } else { "Sjögren" }
+    :beta => if is_plain { "β" } else { "Β" }
+    :sequence => "acgt".repeat(if is_plain { 50 } else { 60 })
+    :gene(number) => if is_plain { "p{number}" } else { "P{number}" }
+  }
+}
 
 // What follows each word in a text. The model doesn't know of it, since it mustn't change a score.
 table Ending   | sign: Str {
@@ -69,14 +103,16 @@ table Ending   | sign: Str {
 }
 
 fn text_of(words: [Word], ending: Ending) -> Text {
-  words.map(word => "{word.name}{ending.sign}").join("")
+  var text = ""
+  for at, word in words { text.add("{word.spelling(at % 2 == 0)}{ending.sign}") }
+  text
 }
 
-fn model_score(library: Library, words: Abstract) -> F64 {
+fn model_score(library: Library, query: Query, words: Abstract) -> F64 {
   articles = F64(library.size)
   average_length = F64(library.values().sum(other => other.size)) / articles
   var score = 0.0
-  for word in query {
+  for word in Set.of(query) {
     with_word = F64(library.values().count(other => other.has(word)))
     times = F64(words.count(other => other == word))
     rarity = (1.0 + (articles - with_word + 0.5) / (with_word + 0.5)).ln()
@@ -86,16 +122,20 @@ fn model_score(library: Library, words: Abstract) -> F64 {
   score
 }
 
-fn check_edition(edition: Int, library: Library, ending: Ending) {
-  whole = Shard.whole.read_all(edition, 1000, ending)
+fn check_edition(edition: Int, library: Library, query: Query, ending: Ending) {
+  text = text_of(query, ending)
+  whole = Shard.whole.read_all(edition, 1000, text)
   matching = library.filter((_, words) => words.any(word => query.has(word))).keys()
   expect whole.map(found => found.1).sorted() == matching.map(article => Int(article)).sorted()
   for (score, article) in whole {
     words = library.get(article) else panic("it matched")
-    expect (F64(score) / 1e9 - model_score(library, words)).abs() < 1e-8
+
+    // Each word's part of a score is rounded to within four billionths.
+    expect (F64(score) / 1e9 - model_score(library, query, words)).abs()
+      < 4e-9 * F64(Set.of(query).size)
   }
 
-  divided = Shard.north.read_all(edition, 1, ending) + Shard.south.read_all(edition, 2, ending)
+  divided = Shard.north.read_all(edition, 1, text) + Shard.south.read_all(edition, 2, text)
   expect divided.sorted_by(((score, article)) => (-score, article)) == whole
 }
 
@@ -104,8 +144,16 @@ fn check_edition(edition: Int, library: Library, ending: Ending) {
 // A round makes some edits, and then an edition. An article that's put on one peer leaves the
 // other.
 type Edit = put(Article, Abstract, Ending, is_north: Bool) | delete(Article)
-type Edits = List<Edit> where it.size <= 8
-data Round { edits: Edits, drops_oldest: Bool, kills: Shard?, query_ending: Ending = :space }
+type Edits = List<Edit> where it.size <= 60
+
+data Round {
+  edits: Edits,
+  drops_oldest: Bool,
+  kills: Shard?,
+  query: Query = [:bleeding],
+  query_ending: Ending = :space,
+}
+
 type Rounds = List<Round> where it.size <= 4
 
 fn apply(change: Edit, edit library: Library) {
@@ -149,14 +197,19 @@ fn play(rounds: Rounds) {
 
   scenarios.run(main.main, autostart: false, settings: tokens, () => {
     var processes = Shard.all.map(shard => shard.start())
-    var library = Library(), editions = List<(Int, Library)>()
+    var library = Library(), editions = List<(Int, Library)>(), readers = List<Reader>()
     for number, round in rounds {
       for change in round.edits { apply(change, edit library) }
 
       make_edition(number)
       editions.push((number, library))
+      for shard in Shard.all {
+        readers.push(Reader { shard, edition: number, text: text_of(round.query, :space) })
+      }
+
       if round.drops_oldest {
         (oldest, _) = editions.remove(0)
+        readers.retain(reader => reader.edition != oldest)
         for shard in Shard.all { _ = shard.ask("coordinator", "DROP e{oldest}") }
       }
 
@@ -166,14 +219,37 @@ fn play(rounds: Rounds) {
         processes[Int(shard)] = shard.start()
       }
 
-      for (edition, as_it_was) in editions { check_edition(edition, as_it_was, round.query_ending) }
+      for (edition, as_it_was) in editions {
+        for query in [usual_query, round.query] {
+          check_edition(edition, as_it_was, query, round.query_ending)
+        }
+      }
+
+      // These read one match a round, so edits, sweeps and crashes come between their pages.
+      for edit reader in readers { reader.read_page(1) }
+    }
+
+    for reader in readers {
+      expect reader.read_rest(3) == reader.shard.read_all(reader.edition, 1000, reader.text)
     }
   })
 }
 
+// With only six articles, many edits replace or move one.
+fn Edit.crowded(self) -> Edit {
+  match self {
+    :put(article, words, ending, is_north) => :put(1 + article % 6, words, ending, is_north)
+    :delete(article) => :delete(1 + article % 6)
+  }
+}
+
 test "every edition ranks as one shard would, however the articles are divided" (rounds: Rounds) {
   set_time_limit(120s)
-  play(rounds)
+  is_crowded = each(true, false)
+  play(rounds.map(round => Round {
+    ..round,
+    edits: round.edits.map(change => if is_crowded { change.crowded() } else { change }),
+  }))
 }
 
 test "an article keeps its score when it moves to another shard" {
@@ -209,4 +285,32 @@ test "a name scores the same on any shard, whatever sign follows it in an abstra
   ]
 
   play([Round { edits, drops_oldest: false, kills: none, query_ending: each(Ending.all) }])
+}
+
+// Generated rounds tend to be small. Here a summary has about a hundred words, most of which only
+// one peer has.
+test "so does an edition of many articles with a large vocabulary" {
+  set_time_limit(120s)
+  var rng = random.new(each(1, 2)), rounds: Rounds = []
+  for number in 0..3 {
+    var edits: Edits = []
+    for _ in 0..50 {
+      words = List.filled_by(rng.below(13), _ => draw_word(edit rng))
+      edits.push(:put(1 + rng.below(60), words, :space, is_north: rng.below(3) > 0))
+    }
+
+    query = List.filled_by(6, _ => draw_word(edit rng))
+    rounds.push(Round { edits, drops_oldest: number == 2, kills: Shard.all[number], query })
+  }
+
+  play(rounds)
+}
+
+fn draw_word(edit rng: random.Rng) -> Word {
+  named: List<Word> = [:aspirin, :bleeding, :clot, :clots, :sjogren, :beta, :sequence]
+  if rng.below(3) == 0 {
+    named[rng.below(named.size)]
+  } else {
+    :gene(rng.below(1 + rng.below(300)))
+  }
 }

@@ -5,6 +5,7 @@ import error
 import runtime
 import server/listener
 import server/rules
+import server/saved_state
 import ./access { Caller }
 import ./articles { Articles }
 import ./protocol { Request }
@@ -35,6 +36,18 @@ pub fn run(edit connection: listener.Connection, caller: Caller, request: Reques
   claim before Statistics.make_edition(_, _, _) { caller.role is :coordinator }
   claim before Statistics.drop_edition(_, _) { caller.role is :coordinator }
   claim before search.answer(_, _) { caller.role is :coordinator }
+
+  // A write is only confirmed once the store has saved it.
+  claim if succeeds and request is not :publish | :shards | :editions | :search(_) {
+    saved_state.Database.change returned _
+  }
+
+  // A search's reply is the answer to the query that was asked.
+  claim if succeeds and request is :search(query) {
+    any search.answer(_, asked) returned found {
+      asked == query and result == protocol.format_answer(found)
+    }
+  }
 
   match request {
     :put(article, text) => {
@@ -95,15 +108,7 @@ fn publish() -> Source {
   if snapshot.statistics.newest_of(source.shard) == source { return source }
 
   summary = cores.compute(() => Frozen.of(snapshot.articles.summarize())) else fail Refusal.down
-  change(state => {
-    // Another coordinator may have published a later revision in the meantime.
-    if state.statistics.newest_of(source.shard) is some(newest) and newest.number > source.number {
-      return newest
-    }
-
-    state.publish(source, summary)
-    source
-  })
+  change(state => state.publish(source, summary))
 }
 
 fn list_shards(statistics: Statistics) -> Text {

@@ -107,6 +107,23 @@ test "each edit makes a revision, which survives a power failure" {
   })
 }
 
+test "whatever fails, a confirmed edit is kept, and one that's sent again isn't made twice" {
+  with_shard(() => {
+    expect editor("PUT 7 aspirin") == "OK 1"
+    (request, summary) = each(
+      ("PUT 8 warfarin dose", "here:2 2 3"),
+      ("PUT 7 warfarin dose", "here:2 1 2"),
+      ("DELETE 7", "here:2 0 0"),
+    )
+    reply = simulate(() => editor(request))
+    published = coordinator("PUBLISH")
+    expect published == "OK here:2" or (published == "OK here:1" and reply != "OK 2")
+
+    expect editor(request) == "OK 2" and coordinator("PUBLISH") == "OK here:2"
+    expect shards() == [summary]
+  })
+}
+
 test "an edit that can't be saved isn't confirmed" {
   with_shard(() => {
     set_disk_fault(:full)
@@ -433,6 +450,30 @@ test "whatever fails, an edition's answers stay the same, and a confirmed editio
     expect search("e", 9, "-", "aspirin warfarin").matches == example_matches
     if reply.starts_with("OK") {
       expect search("later", 9, "-", "draft warfarin").matches == ["3 980829253"]
+    }
+  })
+}
+
+test "whatever fails while an edition is dropped and swept, another keeps its answers" {
+  with_shard(() => {
+    _ = load_example()
+    expect editor("DELETE 1\nPUT 3 draft\nPUT 3 warfarin") == "OK 5\nOK 6\nOK 7"
+    expect coordinator("PUBLISH") == "OK here:7"
+    _ = edition("later here:7 north:1")
+    before = search("later", 9, "-", "aspirin warfarin")
+
+    reply = simulate(() => {
+      dropped = coordinator("DROP e")
+      wait(1s)
+      dropped
+    })
+
+    expect search("later", 9, "-", "aspirin warfarin") == before
+    if coordinator("SEARCH e 9 - aspirin") == "ERR no_edition" {
+      wait(2m)
+      expect stored_versions() == 3
+    } else {
+      expect reply != "OK" and search("e", 9, "-", "aspirin warfarin").matches == example_matches
     }
   })
 }

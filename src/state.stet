@@ -66,12 +66,21 @@ pub fn State.receive(edit self, source: Source, summary: Frozen<Summary>) {
   @statistics.accept(source, summary)
 }
 
-// Takes a summary of this shard's own articles.
-pub fn State.publish(edit self, source: Source, summary: Frozen<Summary>) {
+// Takes a summary of this shard's own articles, and returns its newest. That's a later one if
+// another coordinator has published while this one was being made.
+pub fn State.publish(edit self, source: Source, summary: Frozen<Summary>) -> Source {
   require source.shard == @own_name(), source.number <= @articles.revision
   proved require summary.is_well_formed()
+  claim if succeeds {
+    @statistics.newest_of(source.shard) == result and result.number >= source.number
+  }
+
+  if @statistics.newest_of(source.shard) is some(newest) and newest.number > source.number {
+    return newest
+  }
 
   @statistics.accept(source, summary)
+  source
 }
 
 // ## What's proved of every change

@@ -26,7 +26,7 @@ test "a change is refused if it removes a summary that an edition has" {
     source = Source { shard: "here", number: 0 }
     database.change(rules.no_caller(), (state, _) => {
       state.set_name("here")
-      state.publish(source, Frozen.of(state.articles.summarize()))
+      _ = state.publish(source, Frozen.of(state.articles.summarize()))
       _ = state.statistics.make_edition("e", [source])
     })
 
@@ -37,4 +37,15 @@ test "a change is refused if it removes a summary that an edition has" {
 
     expect database.state().statistics.numbers_of("here") == [0]
   }
+}
+
+test "a summary that was overtaken while it was being made isn't published" {
+  var state = State { name: "here" }
+  slow = Frozen.of(state.articles.summarize())
+  state.articles.put(7, "aspirin")
+  later = Source { shard: "here", number: 1 }
+  expect state.publish(later, Frozen.of(state.articles.summarize())) == later
+
+  expect state.publish(Source { shard: "here", number: 0 }, slow) == later
+  expect state.published_revisions() == [1]
 }

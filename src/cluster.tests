@@ -188,14 +188,16 @@ fn make_edition(edition: Int) {
   _ = Shard.whole.ask("coordinator", "EDITION e{edition} {whole}")
 }
 
-fn play(rounds: Rounds) {
-  tokens = [
+fn tokens() -> List<Text> {
+  [
     "EDITOR_TOKENS=editor:{token_of("editor")}",
     "COORDINATOR_TOKENS=coordinator:{token_of("coordinator")}",
     "PEER_TOKENS=north:{token_of("north")},south:{token_of("south")}",
   ]
+}
 
-  scenarios.run(main.main, autostart: false, settings: tokens, () => {
+fn play(rounds: Rounds) {
+  scenarios.run(main.main, autostart: false, settings: tokens(), () => {
     var processes = Shard.all.map(shard => shard.start())
     var library = Library(), editions = List<(Int, Library)>(), readers = List<Reader>()
     for number, round in rounds {
@@ -313,4 +315,32 @@ fn draw_word(edit rng: random.Rng) -> Word {
   } else {
     :gene(rng.below(1 + rng.below(300)))
   }
+}
+
+test "whatever fails while a summary is delivered, the peer ends up with just that one" {
+  set_time_limit(120s)
+  scenarios.run(main.main, autostart: false, settings: tokens(), () => {
+    peers = [Shard.north, Shard.south].map(shard => (shard, shard.start()))
+    _ = Shard.north.ask("editor", "PUT 1 aspirin")
+    _ = Shard.north.ask("coordinator", "PUBLISH")
+    wait(1s)
+    expect Shard.south.ask("coordinator", "SHARDS")[1].starts_with("north:1 1 1 ")
+
+    _ = Shard.north.ask("editor", "PUT 2 aspirin and clot")
+    connect_to("publisher", Shard.north.port)
+    simulate(() => {
+      _ = write_bytes("publisher", "AUTH coordinator {token_of("coordinator")}\nPUBLISH\n", 5s)
+      wait(1s)
+    })
+
+    // A simulation doesn't restart the commands that it stops or kills.
+    for (shard, process) in peers {
+      if process.exit_code() is some(0 | 137) { _ = shard.start() }
+    }
+
+    // If the first was saved, this changes nothing, so the shard has to try again by itself.
+    expect Shard.north.ask("coordinator", "PUBLISH") == ["OK north:2"]
+    wait(3m)
+    expect Shard.south.ask("coordinator", "SHARDS") == Shard.north.ask("coordinator", "SHARDS")
+  })
 }

@@ -67,6 +67,16 @@ test "a connection is closed unless it begins with a role and one of that role's
   })
 }
 
+test "a token works only for its own role" {
+  with_shard(() => {
+    holders = [("editor", "ed"), ("coordinator", "cora"), ("peer", "north")]
+    (role, holder) = holders[each(0..3)]
+    (_, name) = holders[each(0..3)]
+    expect send("caller", "AUTH {role} {token_of(name)}")
+      == if name == holder { "OK {name}" } else { "ERR sign_in" }
+  })
+}
+
 test "each request is refused to the roles that it isn't for" {
   with_shard(() => {
     requests = [
@@ -216,6 +226,13 @@ test "each publication covers the edits that were confirmed before it" {
     }))
 
     expect shards() == ["here:3 3 3"]
+  })
+}
+
+test "a shard with peers doesn't start without a token to show them" {
+  scenarios.run(main, autostart: false, settings: tokens(), () => {
+    shard = start_command("--name here --listen 127.0.0.1:8090 --data data --peer 127.0.0.1:9001")
+    expect shard.wait_for_exit(20s) == 2
   })
 }
 
@@ -518,6 +535,18 @@ test "a summary isn't sent to a peer that has it, but is sent again if the peer 
 
     answer_call("north", 9001)
     expect send("north", "OK 0") == "SUMMARY 0 0 0\nEND"
+  })
+}
+
+test "a delivery that's refused, or gets a senseless reply, is soon tried again" {
+  with_peers(() => {
+    expect coordinator("PUBLISH") == "OK here:0"
+    answer_call("north", 9001)
+    if each(true, false) { expect send("north", "OK 0") == "SUMMARY 0 0 0\nEND" }
+    expect write_bytes("north", "ERR down\n", 100ms).is_closed()
+
+    listen_at("again", 9001)
+    expect write_bytes("again", "", 2s).bytes().starts_with("AUTH")
   })
 }
 

@@ -187,3 +187,9 @@ test parse {
   "SUMMARY 1 2 3"             => :summary(SummaryHeader { number: 1, articles: 2, total_length: 3 })
   "SUMMARY 1 10000000001 3"   => none
 }
+
+test "an edition has at most 256 shards" {
+  labels = List.filled_by(257, at => "s{at}:1")
+  expect parse("EDITION e {labels[..256].join(" ")}") is not none
+  expect parse("EDITION e {labels.join(" ")}") is none
+}

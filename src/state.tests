@@ -5,6 +5,8 @@ import server/rules
 
 with Fs, Disk, FileInfo, FileControl = FakeDisk.new()
 
+pub fn named_state(name: Name) -> State { State { name } }
+
 test "a change is refused if it removes a version that's needed" {
   with saved_state.Store = database.open_in("data") {
     database.change(rules.no_caller(), (state, _) => {
@@ -40,7 +42,7 @@ test "a change is refused if it removes a summary that an edition has" {
 }
 
 test "a summary that was overtaken while it was being made isn't published" {
-  var state = State { name: "here" }
+  var state = named_state("here")
   slow = Frozen.of(state.articles.summarize())
   state.articles.put(7, "aspirin")
   later = Source { shard: "here", number: 1 }

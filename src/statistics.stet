@@ -64,7 +64,7 @@ pub fn Statistics.accept(edit self, source: Source, summary: Frozen<Summary>) {
 
   // A late or repeated one changes nothing, and no shard's summary affects another's.
   claim if not is_newer { identical(self, old self) }
-  claim @newest.differs_only_at(old @newest, source.shard)
+  claim @newest.differs_only_at(old @newest, source.shard) and identical(@editions, old @editions)
   claim every other: Source {
     if other.shard != source.shard {
       identical(@summaries.row(other.key()), old @summaries.row(other.key()))
@@ -88,6 +88,10 @@ pub fn Statistics.accept(edit self, source: Source, summary: Frozen<Summary>) {
 
 // Forgets a peer that has been retired, or whose numbers have started again.
 pub fn Statistics.forget(edit self, shard: Name) {
+  claim if fails {
+    any number: Revision { @is_used_by_edition(shard, number) }
+  }
+
   claim if succeeds { @newest.row(shard) is none } else { identical(self, old self) }
   claim @newest.differs_only_at(old @newest, shard) and identical(@editions, old @editions)
   claim if old @is_valid() { @is_valid() and @keeps_summaries_of(old self) }
@@ -160,6 +164,7 @@ pub fn Statistics.make_edition(edit self, name: Name, sources: Sources) -> Editi
         and sources.any(source => (@newest.row(source.shard) else -1) > source.number))
   }
 
+  // proofs/fingerprint.stet shows that this depends on every count of every summary.
   claim if succeeds and not old @editions.has(name) {
     result.fingerprint == hash(@manifest(sources))
   }

@@ -22,7 +22,8 @@ pub proof fn same_score_on_any_shard(
   same_counts_score_alike(here.statistics, there.statistics, ours.sources, query_words)
 }
 
-// Whatever a change does, an edition that it doesn't drop gives every article the same score.
+// An edition that a change doesn't drop gives every article the same score as before. `State.rules`
+// proves that every change meets the first `require`.
 pub proof fn scores_never_change(
   before: State,
   after: State,

@@ -210,8 +210,6 @@ pub fn Articles.remove_unneeded(edit self, keys: [VersionKey], published: [Revis
   }
 
   for key in keys {
-    invariant @revision == old @revision and @has_only_removed_unneeded(old self, published)
-
     version = @versions.get(key) else continue
     if not is_needed(key.1, version.until, published) { @versions.remove(key) }
   }

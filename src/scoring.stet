@@ -132,10 +132,8 @@ proof fn fraction_rises(weight: Int, slope: Int, damping: Int, x: Int, y: Int) {
 
   claim weight * x / (slope * x + damping) <= weight * y / (slope * y + damping)
 
+  // The quotient for x, times the divisor for y, is still within the dividend for y.
   quotient = weight * x / (slope * x + damping)
-  prove quotient >= 0 and quotient * (slope * x + damping) <= weight * x
-  prove quotient * damping <= (weight - quotient * slope) * x
   prove weight - quotient * slope >= 0
-  prove (weight - quotient * slope) * x <= (weight - quotient * slope) * y
   prove quotient * (slope * y + damping) <= weight * y
 }

@@ -106,8 +106,6 @@ fn score_articles(state: State, edition: Edition, query_words: [Text]) -> Map<Ar
         scores,
       )
     }
-
-    prove query_words[..at + 1] == query_words[..at] + [word]
   }
 
   scores

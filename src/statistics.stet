@@ -208,7 +208,6 @@ pub fn Statistics.drop_edition(edit self, name: Name) {
   @editions.remove(name)
   spec before = self
   for at, source in edition.sources {
-    invariant identical(@newest, before.newest) and identical(@editions, before.editions)
     invariant every key: (Name, Revision) {
       other = Source { shard: key.0, number: key.1 }
       is_removed = edition.sources[..at].has(other) and not before.needs(other)

@@ -225,21 +225,6 @@ pub proof fn digest_covers_counts(a: Summary, b: Summary) {
   require a.is_well_formed(), b.is_well_formed()
 
   claim if not a.collides_with(b) { (a.digest == b.digest) == a.has_counts_of(b) }
-
-  proof joined_parts_match(
-    signed_decimal(a.articles),
-    signed_decimal(a.total_length) + " " + hash(a.listing),
-    ' ',
-    signed_decimal(b.articles),
-    signed_decimal(b.total_length) + " " + hash(b.listing),
-  )
-  proof joined_parts_match(
-    signed_decimal(a.total_length),
-    hash(a.listing),
-    ' ',
-    signed_decimal(b.total_length),
-    hash(b.listing),
-  )
 }
 
 // A line that's added at the end leaves the others as they were.

@@ -67,10 +67,7 @@ proof fn lines_read_back(lines: [[u8]]) {
 
   claim lines.join("\n").parts('\n') == if lines.size == 0 { [[]] } else { lines }
 
-  if lines.size > 1 {
-    lines_read_back(lines[..lines.size - 1])
-    parts_join(lines[..lines.size - 1].join("\n"), '\n', lines[lines.size - 1])
-  }
+  if lines.size > 1 { lines_read_back(lines[..lines.size - 1]) }
 }
 
 proof fn manifest_line_reads_back(a: Source, ours: Summary?, b: Source, theirs: Summary?) {
@@ -87,7 +84,6 @@ proof fn manifest_line_reads_back(a: Source, ours: Summary?, b: Source, theirs: 
     b.shard,
     signed_decimal(b.number) + " " + other,
   )
-  joined_parts_match(signed_decimal(a.number), one, ' ', signed_decimal(b.number), other)
 }
 
 proof fn keeps_manifests(before: Statistics, after: Statistics) {

@@ -79,6 +79,7 @@ proof fn scores_one_more_word(
 
   claim are_scores(after, state, edition, earlier + [word])
 
+  // The postings are just the articles that have the word, so just those gain from it.
   prove every article: ArticleId {
     after.get(article)
       == plus_word(before.get(article), overall, text_in(state, edition, article), word)

@@ -18,16 +18,22 @@ import ./statistics { Name, Source, Statistics }
 pub fn run(edit connection: listener.Connection, caller: Caller, request: Request) -> Text {
   proved require caller.may_make(request)
 
-  // Only an editor changes articles.
-  claim before Articles.put(_, _, _) { caller.role is :editor }
-  claim before Articles.delete(_, _) { caller.role is :editor }
+  // Only an editor changes articles, and only as they asked.
+  claim before Articles.put(_, article, text) {
+    caller.role is :editor and request is :put(asked, sent) and asked == article and sent == text
+  }
 
-  // A summary is this shard's own, which a coordinator asked for, or else the calling peer's.
+  claim before Articles.delete(_, article) {
+    caller.role is :editor and request == :delete(article)
+  }
+
+  // A summary is this shard's own, which a coordinator asked for, or else the calling peer's, which
+  // has been read to its end.
   claim before Statistics.accept(_, source, _) {
     if request is :publish {
       caller.role is :coordinator
     } else {
-      caller.role is :peer and source.shard == caller.name
+      caller.role is :peer and source.shard == caller.name and protocol.read_summary returned _
     }
   }
 

@@ -60,19 +60,37 @@ A request is a line of UTF-8, of up to 64 KiB. The first is `AUTH role token`, w
 An article matches if it has any of the query's words. Its score is BM25 (k1 = 1.2, b = 0.75) in whole billionths. Matches come by falling score, and then by rising article number. `bound` is the score of the best match that's left, and it and `position` are `-` if there's none. So a merged match is in its final place once it scores above every shard's bound.
 
 ## How sure it is
-**Proved**
-- Given a query's scores, a reader who follows the positions to the end is shown every match exactly once, whatever the pages' sizes. Each page is in order, only the last is short, and the bound is the best score that's left. Working out the scores, and writing and parsing a position, are only tested.
-- A summary with a higher number becomes its shard's newest, exactly as it was parsed, and leaves other shards' alone. A late or repeated one changes nothing. A new edition is made only from shards' newest summaries. Adding them up is only tested.
-- The test that decides whether to keep an old version of an article keeps any that a published revision has, or that a later one could.
-- What a word adds to a score is at most 2.2 times its rarity, and working that out from the rarity can't overflow.
+The proofs take the store's word for what its tables do. Unless they say otherwise, they cover only calls that don't panic. The main ones are in [src/proofs/answers.stet](src/proofs/answers.stet).
 
-**Checked on every write,** which saves nothing if it fails: no edition, none of its summaries and none of its articles is changed, or removed while it's in use.
+**Proved about searching.** The first three start from the articles that the index finds for a word. That it finds the right ones, with the right counts, is only tested, because a proof can't follow a walk of that index. All of them start from the words that a text was split into.
+- An article's score for a query is BM25, worked out from its words at the edition's revision and the sum of the edition's summaries, each counted once, and from nothing else. That the logarithm in a word's rarity is accurate is only tested.
+- On two shards whose editions have the same fingerprint, an article with the same words has the same score, unless two different texts have the same 128-bit hash.
+- A reader who follows the positions to the end is shown every match exactly once, best first, whatever the pages' sizes and whatever is edited, sent or swept in between, so long as the edition isn't dropped. Only the last page is short, and the bound is the best score that's left.
+- A search's reply has exactly its page's matches, bound and position, and that position reads back as it was written.
+- Having a word more often never lowers what it adds to a score, and being longer never raises it. It adds at most 2.2 times its rarity, and working that out can't overflow.
+
+**Proved about summaries and editions**
+- Looking a word up in a summary gives the count on its line, or 0 if it had no line. A peer's summary is only used once its `END` has been read.
+- A summary with a higher number becomes its shard's newest, exactly as it was parsed, and leaves other shards' alone. The one that it replaces is gone, unless an edition has it. A late or repeated one changes nothing.
+- A new edition is made just when its summaries are their shards' newest and there are fewer than 100. Otherwise the refusal's reason is true, and nothing changes. A request that leaves this shard out is refused before that, and it's only tested that no other is.
+- Two editions have the same fingerprint just when they have the same shards, numbers and counts, with the same exception for the hash.
+
+**Proved of every change,** whether a request or the sweeper makes it. A new shard's data starts out consistent and each change keeps it so, but nothing checks that of a data folder as it's opened.
+- No edition is altered, and nor is any summary. An edition's summaries stay for as long as it does.
+- Every revision that's published, or still could be, has the articles that it had. A `PUT` or `DELETE` changes just its own article, in a new revision.
+- The rules on editions and their articles are also checked on every write, which saves nothing if it fails.
+
+**Proved about callers.** That signing in finds the right caller is only tested.
+- Only an editor changes articles, and only a coordinator publishes, forgets a peer, or makes, drops or searches an edition. A peer's summary is saved only under its own name. The check on roles lets each make all of its own requests.
+- A write is confirmed only after the store has taken it. For `PUBLISH`, that's only tested.
 
 **Only tested**
-- An article scores the same on any shard. Two real shards, with generated edits, moves and crashes, give exactly the scores of one that holds everything, and agree with a plain model of BM25.
+- What the index finds for a word at each revision, and that this shard's own summary has its articles' true counts. Both are compared with a plain copy of the articles, through generated edits and sweeps.
+- The whole path. Two real shards, with generated edits, moves, queries and crashes, give exactly the scores of one that holds everything, and agree with a plain model of BM25.
 - Confirmed writes survive crashes, power failures and a full disk, and callers who act at once don't disturb each other.
+- A position is refused for other words or another fingerprint.
 - A name is found, and scores the same, whether it's followed by ™, ℠, ® or a space. Every other character is split as in the first release, and an edition that it saved keeps its answers to queries without ™ or ℠.
-- Splitting words, checking summaries, delivering them to peers, and who may do what.
+- Splitting words, parsing the rest of a request, which summaries are refused, delivering them to peers, and freeing old versions.
 
 ## Size
 The index is in memory. On four cores, a shard with 200,000 abstracts of 200 words took 1.5 GB and 23 s to start. It loaded 700 abstracts a second, and two shards published and exchanged summaries in 3 s. A search scores every match, which took 15 ms for two ordinary words and 0.3 s with a word that every abstract has. NOTES.md lists the limits.

@@ -5,68 +5,18 @@ PROGRAM is the shard, and PORT and the next port are free. To measure a larger i
 number of abstracts for each shard.
 """
 import contextlib
-import os
-import random
 import shutil
-import socket
-import subprocess
 import sys
 import time
 from concurrent.futures import ThreadPoolExecutor
 from pathlib import Path
 
+from shards import PORTS, Client, abstract, start
+
 ARTICLES = int(sys.argv[1]) if len(sys.argv) > 1 else 3000
 EDITORS = 20
 MAX_LINE = 64 << 10
 MAX_LISTING = 32 << 20
-PORTS = {"north": int(os.environ["PORT"]), "south": int(os.environ["PORT"]) + 1}
-
-
-def token_of(name):
-    return f"the-secret-token-of-{name}"
-
-
-def start(name, **extra_settings):
-    [peer_port] = [port for other, port in PORTS.items() if other != name]
-    settings = {
-        "EDITOR_TOKENS": f"editor:{token_of('editor')}",
-        "COORDINATOR_TOKENS": f"coordinator:{token_of('coordinator')}",
-        "PEER_TOKENS": ",".join(f"{peer}:{token_of(peer)}" for peer in [*PORTS, "peer"]),
-        "SHARD_TOKEN": token_of(name),
-    } | extra_settings
-    flags = f"--name {name} --data {name} --listen 127.0.0.1:{PORTS[name]}"
-    command = [os.environ["PROGRAM"], *flags.split(), "--peer", f"127.0.0.1:{peer_port}"]
-    shard = subprocess.Popen(command, env=os.environ | settings, stdout=subprocess.PIPE)
-    assert shard.stdout.readline().startswith(b"listening")
-    return shard
-
-
-class Client:
-    def __init__(self, shard, role):
-        self.socket = socket.create_connection(("127.0.0.1", PORTS[shard]), timeout=120)
-        self.replies = self.socket.makefile(encoding="utf-8")
-        self.ok(f"AUTH {role} {token_of(role)}")
-
-    def ask(self, request):
-        self.socket.sendall(f"{request}\n".encode())
-        return self.replies.readline().split()
-
-    def ok(self, request):
-        status, *fields = self.ask(request)
-        assert status == "OK", (request[:50], status, fields)
-        return fields
-
-    def listing(self, request):
-        count, *fields = self.ok(request)
-        return fields, [self.replies.readline().split() for _ in range(int(count))]
-
-    def read_all(self, edition, query):
-        matches, position = [], "-"
-        while True:
-            (_, _, position), page = self.listing(f"SEARCH {edition} 1000 {position} {query}")
-            matches += [(-int(score), int(article)) for article, score in page]
-            if position == "-":
-                return matches
 
 
 @contextlib.contextmanager
@@ -74,13 +24,6 @@ def timed(label):
     began = time.monotonic()
     yield
     print(f"{label}: {time.monotonic() - began:.3f} s", flush=True)
-
-
-def abstract(article):
-    """Has up to 250 words, whose frequencies follow Zipf's law, and always the word "the"."""
-    rng = random.Random(article)
-    ranks = (int(500_000 ** rng.random()) for _ in range(rng.randrange(150, 250)))
-    return "the " + " ".join(f"word{rank}" for rank in ranks)
 
 
 def load(shard, articles):
@@ -191,30 +134,6 @@ def check_old_data(shards):
     assert shards["north"].wait(30) == 0
 
 
-def check_full_shard(shards):
-    """A shard that's full can still search, and can be made to free some room."""
-    shutil.rmtree("north")
-    shards["north"] = start("north", STET_MEMORY="64M")
-    editor, coordinator = Client("north", "editor"), Client("north", "coordinator")
-    article = 1
-    while (reply := editor.ask(f"PUT {article} {abstract(article)}"))[0] == "OK":
-        article += 1
-    assert reply == ["ERR", "full"]
-
-    coordinator.ok(f"EDITION full {coordinator.ok('PUBLISH')[0]}")
-    assert len(coordinator.read_all("full", "the")) == article - 1
-    editor = Client("north", "editor")
-    for deleted in range(1, article // 2):
-        editor.ok(f"DELETE {deleted}")
-    coordinator.ok("DROP full")
-    coordinator.ok("PUBLISH")
-
-    deadline = time.monotonic() + 60
-    while Client("north", "editor").ask(f"PUT {article} aspirin")[0] != "OK":
-        assert time.monotonic() < deadline
-        time.sleep(0.5)
-
-
 def main():
     shards = {}
     try:
@@ -226,7 +145,6 @@ def main():
             shard.terminate()
             assert shard.wait(30) == 0
         check_old_data(shards)
-        check_full_shard(shards)
     finally:
         for shard in shards.values():
             shard.kill()

@@ -1,0 +1,68 @@
+#!/usr/bin/env python3
+"""Fills a built shard, deletes some of its articles, and checks that others can take their place."""
+import itertools
+import random
+import time
+from concurrent.futures import ThreadPoolExecutor
+
+from shards import Client, abstract, shard_with
+
+
+def in_parallel(editors, work):
+    """Calls `work` with each of that many editors' connections, and joins the lists it returns."""
+    with ThreadPoolExecutor(editors) as pool:
+        jobs = [pool.submit(work, Client("north", "editor")) for _ in range(editors)]
+        return [item for job in jobs for item in job.result()]
+
+
+def fill(numbers, text_of, editors):
+    """Puts these articles until the shard is full, and returns the ones that went in."""
+    def put_until_full(editor):
+        taken = []
+        for article in numbers:
+            reply = editor.ask(f"PUT {article} {text_of(article)}")
+            if reply == ["ERR", "full"]:
+                break
+            assert reply[:1] == ["OK"], reply
+            taken.append(article)
+        return taken
+
+    return in_parallel(editors, put_until_full)
+
+
+def check_refill(memory, text_of, share, editors):
+    """Deletes that share of a full shard. At least half as many new articles then have to go in.
+
+    Every text has to have the word "the".
+    """
+    with shard_with(memory):
+        numbers = itertools.count(1)
+        held = sorted(fill(numbers, text_of, editors))
+        deleted = random.Random(0).sample(held, int(len(held) * share))
+        to_delete = iter(deleted)
+        in_parallel(editors, lambda editor: [editor.ok(f"DELETE {it}") for it in to_delete])
+
+        coordinator = Client("north", "coordinator")
+        coordinator.ok(f"EDITION e {coordinator.ok('PUBLISH')[0]}")
+        found = {article for _, article in coordinator.read_all("e", "the")}
+        assert found == set(held) - set(deleted)
+
+        added, deadline = 0, time.monotonic() + 120
+        while added < len(deleted) // 2:
+            assert time.monotonic() < deadline, f"{added} went in for {len(deleted)} deleted"
+            time.sleep(0.5)
+            most = itertools.islice(numbers, len(deleted) // 2 - added)
+            added += len(fill(most, text_of, editors))
+
+
+def evenly_drawn(length, vocabulary):
+    """Texts whose words are all as common, so that each is spread over the whole index."""
+    def text_of(article):
+        rng = random.Random(article)
+        return "the " + " ".join(f"w{rng.randrange(vocabulary)}" for _ in range(length))
+
+    return text_of
+
+
+if __name__ == "__main__":
+    check_refill("96M", abstract, share=0.1, editors=8)

@@ -30,28 +30,41 @@ def fill(numbers, text_of, editors):
     return in_parallel(editors, put_until_full)
 
 
-def check_refill(memory, text_of, share, editors):
-    """Deletes that share of a full shard. At least half as many new articles then have to go in.
+def make_edition(name):
+    """PUBLISH has to work at once. The edition adds data, so it may have to wait for the sweeper."""
+    request = f"EDITION {name} {Client('north', 'coordinator').ok('PUBLISH')[0]}"
+    deadline = time.monotonic() + 120
+    while (reply := Client("north", "coordinator").ask(request)) == ["ERR", "full"]:
+        assert time.monotonic() < deadline
+        time.sleep(0.5)
+    assert reply[:1] == ["OK"], reply
 
-    Every text has to have the word "the".
+
+def check_refill(memory, text_of, shares, editors):
+    """Deletes articles from a full shard until each of these shares is gone, and publishes after
+    each. At least half as many new articles then have to go in. Every text needs the word "the".
     """
     with shard_with(memory):
         numbers = itertools.count(1)
         held = sorted(fill(numbers, text_of, editors))
-        deleted = random.Random(0).sample(held, int(len(held) * share))
-        to_delete = iter(deleted)
-        in_parallel(editors, lambda editor: [editor.ok(f"DELETE {it}") for it in to_delete])
+        random.Random(0).shuffle(held)
+        deleted = 0
+        for share in shares:
+            to_delete = iter(held[deleted:int(len(held) * share)])
+            deleted += len(
+                in_parallel(editors, lambda editor: [editor.ok(f"DELETE {it}") for it in to_delete])
+            )
 
-        coordinator = Client("north", "coordinator")
-        coordinator.ok(f"EDITION e {coordinator.ok('PUBLISH')[0]}")
-        found = {article for _, article in coordinator.read_all("e", "the")}
-        assert found == set(held) - set(deleted)
+            make_edition("e")
+            coordinator = Client("north", "coordinator")
+            assert {article for _, article in coordinator.read_all("e", "the")} == set(held[deleted:])
+            coordinator.ok("DROP e")
 
         added, deadline = 0, time.monotonic() + 120
-        while added < len(deleted) // 2:
-            assert time.monotonic() < deadline, f"{added} went in for {len(deleted)} deleted"
+        while added < deleted // 2:
+            assert time.monotonic() < deadline, f"{added} went in for {deleted} deleted"
             time.sleep(0.5)
-            most = itertools.islice(numbers, len(deleted) // 2 - added)
+            most = itertools.islice(numbers, deleted // 2 - added)
             added += len(fill(most, text_of, editors))
 
 
@@ -65,4 +78,4 @@ def evenly_drawn(length, vocabulary):
 
 
 if __name__ == "__main__":
-    check_refill("96M", abstract, share=0.1, editors=8)
+    check_refill("96M", abstract, shares=[0.1], editors=8)

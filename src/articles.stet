@@ -25,6 +25,11 @@ pub type Length = Int where 0 <= it <= 1_000_000
 // change them. `until` is the first revision that doesn't have this version.
 data Version { words: Text, until: Int = no_end }
 
+// A version's `until`, as the inverted index has it. The store packs keys tightly only while
+// they're the same size, so this is as many bytes for an ended version as for a current one.
+// Otherwise a DELETE would take much more memory.
+fn wide(until: Int) -> Int { no_end + until }
+
 // `postings` is the inverted index. Its key is a word, the version's `until`, how often the version
 // has the word, and its length, which is all that a search needs, so a search reads no rows.
 // `until` counts the current versions, and adds up their lengths.
@@ -37,7 +42,7 @@ VersionIndexes is store.Indexes<VersionKey, Version> {
       (word, until, occurrences, length) = key
       is_true = occurrences == occurrences_in(version.words, word) > 0
         and length == length_of(version.words)
-      @postings.has(key) == (old @postings.has(key) or (is_true and until == version.until))
+      @postings.has(key) == (old @postings.has(key) or (is_true and until == wide(version.until)))
     }
 
     claim every until: Int {
@@ -62,10 +67,11 @@ VersionIndexes is store.Indexes<VersionKey, Version> {
       invariant every key: (Text, Int, Int, Int) {
         is_done = counts.get(key.0) == key.2 and not _rest.has(key.0)
         @postings.has(key)
-          == (old @postings.has(key) or (is_done and key.1 == version.until and key.3 == length))
+          == (old @postings.has(key)
+            or (is_done and key.1 == wide(version.until) and key.3 == length))
       }
 
-      @postings.add((word, version.until, count, length))
+      @postings.add((word, wide(version.until), count, length))
     }
 
     @until.add_amount(version.until, length)
@@ -148,7 +154,7 @@ pub fn Articles.postings(self, word: Str, revision: Revision) -> List<Posting> {
   tested claim if @is_valid() { @are_postings(result, word, revision) }
 
   var postings = List<Posting>()
-  for row in @versions.all_by(it => it.postings).under(word).after((word, revision)) {
+  for row in @versions.all_by(it => it.postings).under(word).after((word, wide(revision))) {
     (article, added) = row.key()
     (_, _, occurrences, length) = row.walk_key()
     if added <= revision { postings.push(Posting { article, occurrences, length }) }
@@ -167,7 +173,7 @@ pub fn Articles.summarize(self) -> Summary {
   loop {
     var later_words = @versions.all_by(it => it.postings).after(word)
     word = (later_words.next() else return builder.finish()).walk_key().0
-    count = @versions.all_by(it => it.postings).under((word, no_end)).count()
+    count = @versions.all_by(it => it.postings).under((word, wide(no_end))).count()
     if count > 0 { builder.add(word, count) }
   }
 }

@@ -202,6 +202,13 @@ pub fn Articles.unneeded_versions(self, published: [Revision]) -> List<VersionKe
   unneeded
 }
 
+// The work of removing a version, in rows: its own, and at most one of the index for each word.
+pub fn Articles.rows_of(self, key: VersionKey) -> Size {
+  length = @versions.read(key, version => version.words.words().count())
+    else panic("the key is from these articles")
+  1 + length
+}
+
 // The keys may come from a snapshot, so each is checked again.
 pub fn Articles.remove_unneeded(edit self, keys: [VersionKey], published: [Revision]) {
   claim @revision == old @revision and @has_only_removed_unneeded(old self, published)

@@ -3,10 +3,12 @@ import cores
 import tasks
 import server/rules
 import server/store
+import ./articles { Articles, VersionKey }
 import ./state { database }
 
-// Each version has about a hundred index entries, and other writers wait for a batch.
-const batch_size = 40
+// Other writers wait for a batch, and until it's saved it takes memory for each row that it
+// removes. This is about 40 ordinary abstracts.
+const batch_rows = 8_000
 
 const retry_delay = 1m
 
@@ -24,15 +26,38 @@ pub fn run() {
   }
 }
 
-// A version that isn't needed never will be again, so the list can come from a snapshot.
 fn sweep() {
-  snapshot = database.state()
-  unneeded = cores.compute(
-    () => snapshot.articles.unneeded_versions(snapshot.published_revisions())
-  ) else return
-  for batch in unneeded.chunks(batch_size) {
+  batches = plan_sweep() else return
+  for batch in batches {
     database.change(rules.no_caller(), (state, _) => {
       state.articles.remove_unneeded(batch, state.published_revisions())
     })
   }
+}
+
+// A version that isn't needed never will be again, so the list can come from a snapshot. That has
+// to be let go before they're removed, since it keeps them all in memory.
+fn plan_sweep() -> List<List<VersionKey>>? {
+  snapshot = database.state()
+  cores.compute(() => {
+    unneeded = snapshot.articles.unneeded_versions(snapshot.published_revisions())
+    in_batches(snapshot.articles, unneeded)
+  })
+}
+
+// A version that has more rows than a batch may gets one to itself.
+fn in_batches(articles: Articles, keys: [VersionKey]) -> List<List<VersionKey>> {
+  var batches = List<List<VersionKey>>(), rows_left = 0
+  for key in keys {
+    rows = articles.rows_of(key)
+    if rows > rows_left {
+      batches.push([])
+      rows_left = batch_rows
+    }
+
+    batches[batches.size - 1].push(key)
+    rows_left -= rows
+  }
+
+  batches
 }

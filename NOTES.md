@@ -31,5 +31,6 @@ None.
 - A position works only with the same words, in any order, and an edition with the same fingerprint.
 - A shard checks every 30 s that each peer has its newest summary, and sends it again if not.
 - A data folder keeps the name that it was first started with. If a shard loses its data or goes back to a backup, its peers refuse its reused numbers until they're told to FORGET it.
-- PUT gets `ERR full` once half of the memory limit (`STET_MEMORY`) is in use. A deleted or replaced article's room is freed after the next PUBLISH, once no edition has it.
+- PUT gets `ERR full` once half of the memory limit (`STET_MEMORY`) is in use. A deleted or replaced article is removed after the next PUBLISH, once no edition has it. Until the shard restarts, another may then take its place, unless three fifths is in use.
+- From three quarters of the limit, whatever adds data gets `ERR full`, even PUBLISH, and a request that needs much memory is cut off with no reply.
 - A connection is closed after five idle minutes, or if a request takes over two minutes to arrive.

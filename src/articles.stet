@@ -180,6 +180,9 @@ pub fn Articles.summarize(self) -> Summary {
 
 // ## Old versions
 
+// It counts the current ones too.
+pub fn Articles.version_count(self) -> Size { @versions.size() }
+
 // The published revisions are kept, and so are all from the latest of those on, because a summary
 // of any of them may be about to be published.
 fn is_needed(added: Revision, until: Int, published: [Revision]) -> Bool {

@@ -2,7 +2,6 @@
 // on disk.
 import cores
 import error
-import runtime
 import server/listener
 import server/rules
 import server/saved_state
@@ -10,6 +9,7 @@ import ./access { Caller }
 import ./articles { Articles }
 import ./protocol { Request }
 import ./refusal { Refusal }
+import ./room
 import ./search
 import ./state { database, State }
 import ./statistics { Name, Source, Statistics }
@@ -57,7 +57,10 @@ pub fn run(edit connection: listener.Connection, caller: Caller, request: Reques
 
   match request {
     :put(article, text) => {
-      if not has_room_for_articles() { fail Refusal.full }
+      if not room.has_room_for_article(database.state().articles.version_count()) {
+        fail Refusal.full
+      }
+
       change(state => {
         state.articles.put(article, text)
         "OK {state.articles.revision}"
@@ -97,14 +100,6 @@ pub fn run(edit connection: listener.Connection, caller: Caller, request: Reques
       protocol.format_answer(answer)
     }
   }
-}
-
-// Articles may fill half of the memory limit. The store itself would go on to three quarters, but
-// there PUBLISH can't run, and deleted articles aren't freed without it.
-fn has_room_for_articles() -> Bool {
-  limit = runtime.read(:memory_limit) else return true
-  used = runtime.read(:memory_long_lived) else return true
-  used < limit / 2
 }
 
 // Summarizes this shard's articles, from a snapshot so that editors needn't wait.

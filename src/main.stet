@@ -15,6 +15,7 @@ import ./access
 import ./articles { Articles }
 import ./commands
 import ./peers { Peers }
+import ./room { Peak, PeakVersions }
 import ./search
 import ./state { database }
 import ./statistics { Name, Statistics }
@@ -80,7 +81,7 @@ fn main() {
   options = cli.read<Options>("shard")
   tokens = access.tokens_from_env()
   recipients = read_peers(options.peer)
-  with saved_state.Store = database.open_in(options.data.path()) {
+  with saved_state.Store = database.open_in(options.data.path()), Peak = PeakVersions {} {
     claim_data(options.name)
     database.upkeep().run(() => serve(options.listen, tokens, recipients))
   }

@@ -4,6 +4,7 @@ import tasks
 import server/rules
 import server/store
 import ./articles { Articles, VersionKey }
+import ./room { Peak }
 import ./state { database }
 
 // Other writers wait for a batch, and until it's saved it takes memory for each row that it
@@ -28,6 +29,7 @@ pub fn run() {
 
 fn sweep() {
   batches = plan_sweep() else return
+  Peak.note(database.state().articles.version_count())
   for batch in batches {
     database.change(rules.no_caller(), (state, _) => {
       state.articles.remove_unneeded(batch, state.published_revisions())

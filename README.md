@@ -81,7 +81,7 @@ The proofs take the store's word for what its tables do. Unless they say otherwi
 - The rules on editions and their articles are also checked on every write, which saves nothing if it fails.
 
 **Proved about callers.** That signing in finds the right caller is only tested.
-- Only an editor changes articles, and only a coordinator publishes, forgets a peer, or makes, drops or searches an edition. A peer's summary is saved only under its own name. The check on roles lets each make all of its own requests.
+- Only an editor changes articles, and only a coordinator publishes, forgets a peer, or makes, drops or searches an edition. A peer's summary is saved only under its own name, with the number and counts that were read. `EDITION`, `DROP` and `FORGET` act only on what they name. The check on roles lets each make all of its own requests.
 - A write is confirmed only after the store has taken it. For `PUBLISH`, that's only tested.
 
 **Only tested**

@@ -28,19 +28,34 @@ pub fn run(edit connection: listener.Connection, caller: Caller, request: Reques
   }
 
   // A summary is this shard's own, which a coordinator asked for, or else the calling peer's, which
-  // has been read to its end.
-  claim before Statistics.accept(_, source, _) {
-    if request is :publish {
-      caller.role is :coordinator
+  // is the one that was read to its end, under the number that it came with.
+  claim before Statistics.accept(_, source, summary) {
+    if request is :summary(header) {
+      caller.role is :peer
+        and source.shard == caller.name
+        and source.number == header.number
+        and any protocol.read_summary(_, asked) returned sent {
+          asked == header and summary.has_counts_of(sent)
+        }
     } else {
-      caller.role is :peer and source.shard == caller.name and protocol.read_summary returned _
+      caller.role is :coordinator and request is :publish
     }
   }
 
-  // Only a coordinator forgets a peer, or makes, drops or searches an edition.
-  claim before Statistics.forget(_, _) { caller.role is :coordinator }
-  claim before Statistics.make_edition(_, _, _) { caller.role is :coordinator }
-  claim before Statistics.drop_edition(_, _) { caller.role is :coordinator }
+  // Only a coordinator forgets a peer, or makes, drops or searches an edition, and only the one
+  // that they named.
+  claim before Statistics.forget(_, shard) {
+    caller.role is :coordinator and request == :forget(shard)
+  }
+
+  claim before Statistics.make_edition(_, name, sources) {
+    caller.role is :coordinator and request == :edition(name, sources)
+  }
+
+  claim before Statistics.drop_edition(_, name) {
+    caller.role is :coordinator and request == :drop(name)
+  }
+
   claim before search.answer(_, _) { caller.role is :coordinator }
 
   // A write is only confirmed once the store has saved it.

@@ -1,7 +1,11 @@
 # Notes
 
 ## Open questions about the spec
-None.
+1. **Should a peer be unable to pose as another?** A shard shows its one token to all of its peers, so rule 7 holds only among peers that are trusted. One that sends the highest number in another's name keeps that shard's real summaries out, until every edition with it is dropped and it's forgotten. The alternative is a token for each pair of shards.
+2. **Should more spellings be one word?** "Sorensen" doesn't find "Sørensen", nor "Lukasz" "Łukasz", nor "GIESSEN" "Gießen". An invisible joiner splits a word. "10⁶" is "106", "2½" is "21" and "2", and a footnote mark joins its word, so "aspirin" doesn't find "aspirin¹". Changing these would change what old editions answer (rules 4 and 9), and every article would need sending again.
+3. **Should articles get only a third of the memory limit?** They get half, and nothing limits what else takes the rest, so a full shard can reach three quarters, where PUBLISH stops working. Editions can take it there, by keeping old summaries, and then dropping them helps. So can deleting most of its articles between two PUBLISHes, and then a restart helps. With a small limit and very many different words, PUBLISH may not fit even at half. A third would leave room for more of these, but a shard would hold a third fewer articles.
+4. **Should PUT refuse an article that would make the shard's summary too long?** It doesn't, so beyond about two million different words no new edition can have an edit, until enough articles are deleted.
+5. **Should a shard notice that a peer has one of its articles?** A summary has no article numbers, so it can't. The article is counted twice, and a coordinator that merges pages gets it twice.
 
 ## Rules that must always hold
 1. With the same statistics, my article gets the same score whichever shard holds it.

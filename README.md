@@ -88,9 +88,10 @@ The proofs take the store's word for what its tables do. Unless they say otherwi
 - What the index finds for a word at each revision, and that this shard's own summary has its articles' true counts. Both are compared with a plain copy of the articles, through generated edits and sweeps.
 - The whole path. Two real shards, with generated edits, moves, queries and crashes, give exactly the scores of one that holds everything, and agree with a plain model of BM25.
 - Confirmed writes survive crashes, power failures and a full disk, and callers who act at once don't disturb each other.
+- A shard that's full of ordinary abstracts can still search and publish, and takes new articles in place of deleted ones. NOTES.md says where that stops.
 - A position is refused for other words or another fingerprint.
 - A name is found, and scores the same, whether it's followed by ™, ℠, ® or a space. Every other character is split as in the first release, and an edition that it saved keeps its answers to queries without ™ or ℠.
 - Splitting words, parsing the rest of a request, which summaries are refused, delivering them to peers, and freeing old versions.
 
 ## Size
-The index is in memory. On four cores, a shard with 200,000 abstracts of 200 words took 1.5 GB and 23 s to start. It loaded 700 abstracts a second, and two shards published and exchanged summaries in 3 s. A search scores every match, which took 15 ms for two ordinary words and 0.3 s with a word that every abstract has. NOTES.md lists the limits.
+The index is in memory. On four cores, a shard with 200,000 abstracts of 200 words took 1.5 GB and 23 s to start. It loaded 700 abstracts a second, and two shards published and exchanged summaries in 3 s. A search scores every match, which took 15 ms for two ordinary words, 0.3 s with a word that every abstract has, and about 6 s with a whole abstract as the query. NOTES.md lists the limits.

@@ -78,4 +78,5 @@ def evenly_drawn(length, vocabulary):
 
 
 if __name__ == "__main__":
-    check_refill("96M", abstract, shares=[0.1], editors=8)
+    for memory in ["64M", "96M"]:
+        check_refill(memory, abstract, shares=[0.1], editors=8)

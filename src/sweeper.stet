@@ -8,8 +8,8 @@ import ./room { Peak }
 import ./state { database }
 
 // Other writers wait for a batch, and until it's saved it takes memory for each row that it
-// removes. This is about 40 ordinary abstracts.
-const batch_rows = 8_000
+// removes. After a large one, megabytes of that stay in use. This is about 10 ordinary abstracts.
+const batch_rows = 2_000
 
 const retry_delay = 1m
 

@@ -17,6 +17,7 @@
 7. Only a peer can speak for itself, only an editor can change articles, and only a coordinator can make, drop or search editions.
 8. A name is found, and scores the same, whether it's followed by ™, ℠, ® or a space.
 9. An edition that was made while ™ and ℠ were read as letters gives the same answers as it did then, to any query without those signs.
+10. A request that's stopped for lack of memory gets a reply, and after `ERR full` nothing has changed.
 
 ## Other rules that a user would notice
 - A coordinator decides when statistics are exchanged. It asks each shard to publish a summary, and then names the summaries that make up an edition. An edit is searchable only in an edition that's made after that.
@@ -36,5 +37,5 @@
 - A shard checks every 30 s that each peer has its newest summary, and sends it again if not.
 - A data folder keeps the name that it was first started with. If a shard loses its data or goes back to a backup, its peers refuse its reused numbers until they're told to FORGET it.
 - PUT gets `ERR full` once half of the memory limit (`STET_MEMORY`) is in use. A deleted or replaced article is removed after the next PUBLISH, once no edition has it. Until the shard restarts, another may then take its place, unless three fifths is in use.
-- From three quarters of the limit, whatever adds data gets `ERR full`, even PUBLISH, and a request that needs much memory is cut off with no reply.
+- From three quarters of the limit, whatever adds data gets `ERR full`, even PUBLISH. A PUBLISH or SEARCH that doesn't fit gets it at any level, and a PUBLISH needs room for several copies of its summary. Any other request that's stopped for memory gets `ERR full` if nothing changed, or `ERR down` if something may have.
 - A connection is closed after five idle minutes, or if a request takes over two minutes to arrive.

@@ -40,7 +40,7 @@ The first release read ™ and ℠ as the letters "tm" and "sm", so it saved `Ke
 - An older edition gives the same answers as before to any query without ™ or ℠. Queries are split by the new rule in every edition, so there `Keytruda™` means `keytruda`, and an article that was saved with the sign is found by `keytrudatm`.
 
 ## The protocol
-A request is a line of UTF-8, of up to 64 KiB. The first is `AUTH role token`, where the role is `editor`, `peer` or `coordinator`. A reply is `OK …` or `ERR reason`, and [src/refusal.stet](src/refusal.stet) explains each reason and says which ones close the connection. A write is confirmed only once it's on disk. After `ERR down` or no reply, send it again, since no request does its work twice.
+A request is a line of UTF-8, of up to 64 KiB. The first is `AUTH role token`, where the role is `editor`, `peer` or `coordinator`. A reply is `OK …` or `ERR reason`, and [src/refusal.stet](src/refusal.stet) explains each reason and says which ones close the connection. A write is confirmed only once it's on disk. After `ERR down` or no reply, send it again, since no request does its work twice. `ERR full` is different, as below.
 
 | Role | Request | Reply | What it does |
 |-|-|-|-|
@@ -58,6 +58,14 @@ A request is a line of UTF-8, of up to 64 KiB. The first is `AUTH role token`, w
 **To coordinate,** send `PUBLISH` to every shard, and then the same `EDITION` to each. After `ERR not_received`, wait and try again. After `ERR stale`, somebody has published since, so start over with a new name. Merge only the pages that have the same fingerprint.
 
 An article matches if it has any of the query's words. Its score is BM25 (k1 = 1.2, b = 0.75) in whole billionths. Matches come by falling score, and then by rising article number. `bound` is the score of the best match that's left, and it and `position` are `-` if there's none. So a merged match is in its final place once it scores above every shard's bound.
+
+### After `ERR full`
+The shard is short of memory, disk or connections. The request changed nothing, the connection is closed, and no request that followed it there was run. Other requests may have been using the room, so connect again and retry after a pause. If that fails too, don't keep trying, but make room:
+1. **`DROP` the editions that you don't need.** Each keeps its summaries and its old articles in memory. This is the usual cure for a `PUBLISH`, `EDITION`, `SUMMARY` or `SEARCH`, and needs no restart.
+2. **For a `PUT`, delete articles** or move them to another shard. Their room is freed after the next `PUBLISH`, once no edition has them.
+3. **Otherwise free some disk if that's full, or restart with a higher `STET_MEMORY`.** The shard may have too many different words to summarize, or too many matches to rank. If you've just deleted most of its articles, the restart alone may do.
+
+A request that runs out of memory when its change may already have been saved gets `ERR down`.
 
 ## How sure it is
 The proofs take the store's word for what its tables do. Unless they say otherwise, they cover only calls that don't panic. The main ones are in [src/proofs/answers.stet](src/proofs/answers.stet).
@@ -89,6 +97,7 @@ The proofs take the store's word for what its tables do. Unless they say otherwi
 - The whole path. Two real shards, with generated edits, moves, queries and crashes, give exactly the scores of one that holds everything, and agree with a plain model of BM25.
 - Confirmed writes survive crashes, power failures and a full disk, and callers who act at once don't disturb each other.
 - A shard that's full of ordinary abstracts can still search and publish, and takes new articles in place of deleted ones. NOTES.md says where that stops.
+- A request that runs out of memory gets a reply, and after `ERR full` nothing has changed, even when many callers crowd the shard at once.
 - A position is refused for other words or another fingerprint.
 - A name is found, and scores the same, whether it's followed by ™, ℠, ® or a space. Every other character is split as in the first release, and an edition that it saved keeps its answers to queries without ™ or ℠.
 - Splitting words, parsing the rest of a request, which summaries are refused, delivering them to peers, and freeing old versions.

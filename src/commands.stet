@@ -2,6 +2,7 @@
 // on disk.
 import cores
 import error
+import tasks
 import server/listener
 import server/rules
 import server/saved_state
@@ -13,6 +14,7 @@ import ./room
 import ./search
 import ./state { database, State }
 import ./statistics { Name, Source, Statistics }
+import ./stops
 
 // Returns the reply, without its last newline.
 pub fn run(edit connection: listener.Connection, caller: Caller, request: Request) -> Text {
@@ -29,17 +31,16 @@ pub fn run(edit connection: listener.Connection, caller: Caller, request: Reques
 
   // A summary is this shard's own, which a coordinator asked for, or else the calling peer's, which
   // is the one that was read to its end, under the number that it came with.
-  claim before Statistics.accept(_, source, summary) {
-    if request is :summary(header) {
-      caller.role is :peer
-        and source.shard == caller.name
-        and source.number == header.number
-        and any protocol.read_summary(_, asked) returned sent {
-          asked == header and summary.has_counts_of(sent)
-        }
-    } else {
-      caller.role is :coordinator and request is :publish
-    }
+  claim never uses Statistics.accept except [State.publish, State.receive]
+  claim before State.publish(_, _, _) { caller.role is :coordinator and request is :publish }
+  claim before State.receive(_, source, summary) {
+    request is :summary(header)
+      and caller.role is :peer
+      and source.shard == caller.name
+      and source.number == header.number
+      and any protocol.read_summary(_, asked) returned sent {
+        asked == header and summary.has_counts_of(sent)
+      }
   }
 
   // Only a coordinator forgets a peer, or makes, drops or searches an edition, and only the one
@@ -124,6 +125,7 @@ fn publish() -> Source {
   if snapshot.statistics.newest_of(source.shard) == source { return source }
 
   summary = cores.compute(() => Frozen.of(snapshot.articles.summarize())) else fail Refusal.down
+  prove summary.is_well_formed()
   change(state => state.publish(source, summary))
 }
 
@@ -138,8 +140,17 @@ fn list_editions(statistics: Statistics) -> Text {
   }))
 }
 
-// Saves all of the edits that `apply` makes, or none if it fails.
+// Saves all of the edits that `apply` makes, or none if it fails. Saving takes several times the
+// memory of what's saved, so it's isolated, to learn whether a stop came before anything was saved.
 fn change<T: Copy + Owned>(apply: pure fn(edit State) -> T fails Refusal uses nothing) -> T {
+  stops.begin_change()
+  tasks.isolated(() => save(apply)) catch tasks.StopReport(stop) {
+    is_full = stop.reason is :memory and not stop.had_side_effect
+    fail if is_full { Refusal.full } else { Refusal.down }
+  }
+}
+
+fn save<T: Copy + Owned>(apply: pure fn(edit State) -> T fails Refusal uses nothing) -> T {
   database.change(rules.no_caller(), (state, _) => apply(edit state)) catch error.Error(failure) {
     Log.line("can't save a change: {failure}")
     fail if failure.status == 507 and failure.had_no_effect() { Refusal.full } else { Refusal.down }

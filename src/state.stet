@@ -62,6 +62,7 @@ pub fn State.published_revisions(self) -> List<Revision> { @statistics.numbers_o
 pub fn State.receive(edit self, source: Source, summary: Frozen<Summary>) {
   require source.shard != @own_name()
   proved require summary.is_well_formed()
+  claim before Statistics.accept(_, under, saved) { under == source and identical(saved, summary) }
 
   @statistics.accept(source, summary)
 }

@@ -5,6 +5,7 @@ import ./access { Caller }
 import ./commands
 import ./protocol { max_line_size }
 import ./refusal { Refusal }
+import ./stops
 
 const max_sign_in_size = 1 << 10
 
@@ -25,6 +26,9 @@ pub fn handle_connection(edit connection: listener.Connection, tokens: access.To
 
   connection.send("OK {caller.name}\n")
   loop {
+    // A stop would lose the replies that are held back, and its own would be taken for the first.
+    connection.flush()
+    stops.begin_request()
     connection.mark_idle()  // A shutdown doesn't wait for a connection that is between requests.
     reply = answer_request(edit connection, caller) catch Refusal(refusal) {
       if refusal.closes_connection { return connection.send("ERR {refusal.name}\n") }
@@ -44,9 +48,19 @@ fn answer_request(edit connection: listener.Connection, caller: Caller) -> Text 
 pub fn send_goodbye(socket: net.Conn, reason: listener.EndReason) {
   refusal: Refusal = match reason {
     :full => :full
+    :stopped(:memory) => stops.refusal()
     :too_long => :too_long
     :draining | :idle | :stopped(_) | :closed | :aborted => return
   }
 
   _ = Net.write(socket, "ERR {refusal.name}\n")
+  if reason is :stopped(_) { wait_for_close(socket) }
+}
+
+// The listener resets a stopped connection, which would lose the reply if the caller were still
+// sending. It gives this ten seconds.
+fn wait_for_close(socket: net.Conn) {
+  Net.shutdown(socket)
+  var unwanted = List<u8>()
+  while Net.read(socket, edit unwanted, 16 << 10) is :ok(_) { unwanted.clear() }
 }

@@ -435,6 +435,37 @@ test "a name with a trademark sign is found by the name alone" {
   })
 }
 
+test "a name or a number is found however it's spelled" {
+  with_shard(() => {
+    expect editor("PUT 1 Senior-Løken syndrome\nPUT 2 Senior-Loken syndrome") == "OK 1\nOK 2"
+    expect editor("PUT 3 Gießen cohort, 10⁶ cells\nPUT 4 Ruthenium-106 plaque") == "OK 3\nOK 4"
+    expect coordinator("PUBLISH") == "OK here:4" and shards() == ["here:4 4 14"]
+    _ = edition("e here:4")
+    for text in ["loken", "LØKEN"] {
+      expect search("e", 9, "-", text).matches == ["1 736170108", "2 736170108"]
+    }
+
+    for text in ["GIESSEN", "Gießen"] {
+      expect search("e", 9, "-", text).matches == ["3 1024374650"]
+    }
+
+    for text in ["10^6", "10⁶"] { expect search("e", 9, "-", text).matches == ["3 2048749300"] }
+    expect search("e", 9, "-", "106").matches == ["4 1278702150"]
+
+    // The second of each pair has the same words as the first, so it makes no revision.
+    expect editor("PUT 5 Łódź Ǿ Đoković Guðrún Ħal Yıldız STRAẞE hæm Œdema Þór") == "OK 5"
+    expect editor("PUT 5 lodz o dokovic gudrun hal yildiz strasse haem oedema thor") == "OK 5"
+    expect editor("PUT 6 10¹² 2½ 10⁻⁶ H2¹⁵O Ca²⁺ CO₂ aspirin¹ LINXⓇ hyper\u{2060}tension") == "OK 6"
+    expect editor("PUT 6 10 12 2 1 2 10 6 h2 15o ca2 co2 aspirin1 linx hypertension") == "OK 6"
+  })
+}
+
+test "a peer's summary may have words that an earlier release saved" {
+  with_shard(() => {
+    expect peer("north", "SUMMARY 1 1 2\ngießen 1\nløken 1\nEND") == "OK"
+  })
+}
+
 // ## Old versions
 
 fn stored_versions() -> Size {

@@ -71,7 +71,18 @@ fn Shard.read_all(self, edition: Int, page_size: Int, text: Str) -> List<(Int, I
 
 // The named words are common, so there are many ties. Some begin alike, and some aren't ASCII.
 type GeneNumber = Int where 0 <= it < 300
-type Word = aspirin | bleeding | clot | clots | sjogren | beta | sequence | gene(GeneNumber)
+
+type Word =
+  | aspirin
+  | bleeding
+  | clot
+  | clots
+  | sjogren
+  | giessen
+  | beta
+  | sequence
+  | gene(GeneNumber)
+
 type Abstract = List<Word> where it.size <= 12
 type Article = Int where 1 <= it <= 60
 type Library = Map<Article, Abstract>
@@ -88,6 +99,7 @@ fn Word.spelling(self, is_plain: Bool) -> Text {
     :clot => if is_plain { "clot" } else { "CLOT" }
     :clots => if is_plain { "clots" } else { "(clots)" }
     :sjogren => if is_plain { "sjogren" } else { "Sjögren" }
+    :giessen => if is_plain { "GIESSEN" } else { "Gie\u{200c}ßen" }
     :beta => if is_plain { "β" } else { "Β" }
     :sequence => "acgt".repeat(if is_plain { 50 } else { 60 })
     :gene(number) => if is_plain { "p{number}" } else { "P{number}" }
@@ -100,6 +112,7 @@ table Ending   | sign: Str {
   registered   | "®"
   trademark    | "™"
   service_mark | "℠"
+  circled_r    | "Ⓡ"
 }
 
 fn text_of(words: [Word], ending: Ending) -> Text {
@@ -309,7 +322,7 @@ test "so does an edition of many articles with a large vocabulary" {
 }
 
 fn draw_word(edit rng: random.Rng) -> Word {
-  named: List<Word> = [:aspirin, :bleeding, :clot, :clots, :sjogren, :beta, :sequence]
+  named: List<Word> = [:aspirin, :bleeding, :clot, :clots, :sjogren, :giessen, :beta, :sequence]
   if rng.below(3) == 0 {
     named[rng.below(named.size)]
   } else {

@@ -21,8 +21,58 @@ test "a trademark sign, like a space, only keeps the words on its two sides apar
   before: Text,
   after: Text,
 ) {
-  sign = each(" ", "®", "™", "℠")
+  sign = each(" ", "®", "™", "℠", "Ⓡ", "🅪", "🅫", "🅬")
   expect words_of("{before}{sign}{after}") == words_of(before) + words_of(after)
+}
+
+const plain_spellings: List<(Text, Text)> = [
+  ("øØǿǾ", "o"),
+  ("łŁ", "l"),
+  ("đĐðÐ", "d"),
+  ("ħĦℏ", "h"),
+  ("ı𝚤", "i"),
+  ("ßẞ", "ss"),
+  ("æÆǣǼ", "ae"),
+  ("œŒꟹ", "oe"),
+  ("þÞ", "th"),
+]
+
+test "a letter gives the same words as its plain spelling" (before: Text, after: Text) {
+  for (letters, plain) in plain_spellings {
+    for letter in letters.chars {
+      expect words_of("{before}{letter}{after}") == words_of("{before}{plain}{after}")
+    }
+  }
+}
+
+test "a long word is cut once it has its plain spelling" {
+  expect joined("ø".repeat(201)) == "o".repeat(200)
+  expect joined("a".repeat(199) + "ß") == "a".repeat(199) + "s"
+}
+
+const invisibles = "\u{200c}\u{200d}\u{2060}\u{feff}"
+const raised_digits_and_fractions = "⁰¹²³⁴⁵⁶⁷⁸⁹¼½¾⅐⅑⅒⅓⅔⅕⅖⅗⅘⅙⅚⅛⅜⅝⅞⅟↉"
+
+test "an invisible joiner changes no words, wherever it is" (before: Text, after: Text) {
+  for (left, right) in [("", ""), ("a", "b"), ("1", "²"), ("¹", "²"), ("o", "\u{308}")] {
+    for joiner in invisibles.chars {
+      expect words_of("{before}{left}{joiner}{right}{after}")
+        == words_of("{before}{left}{right}{after}")
+    }
+  }
+}
+
+type Digit = Int where 0 <= it <= 9
+
+test "an exponent or a fraction never joins the number before it" (
+  before: Text,
+  digit: Digit,
+  after: Text,
+) {
+  for sign in raised_digits_and_fractions.chars {
+    expect words_of("{before}{digit}{sign}{after}")
+      == words_of("{before}{digit}") + words_of("{sign}{after}")
+  }
 }
 
 // Saved articles keep their words, so a query that's split in a new way gets new answers from old
@@ -38,6 +88,19 @@ test "every other character is split as it was when articles were first saved" {
   }
 
   expect digest_of(splits) == "6061b94ad739dd87e0ef8c9ccd2da3b0"
+}
+
+// That digest is from the second release.
+test "so is every character that follows a digit" {
+  set_time_limit(120s)
+  var splits = ""
+  for code in 0..=0x10ffff {
+    c = Char.of(u32(code)) else continue
+    split = joined("1{c}b")
+    if split != "1 b" { splits.add("{code} {split}\n") }
+  }
+
+  expect digest_of(splits) == "31dbb720d6b0b7a50a8a9d36e21c3959"
 }
 
 test is_word {

@@ -13,7 +13,8 @@ def token_of(name):
     return f"the-secret-token-of-{name}"
 
 
-def start(name, **extra_settings):
+def start(name, known_as=None, **extra_settings):
+    """`known_as` is another --name and --data, for a folder that was saved under that name."""
     [peer_port] = [port for other, port in PORTS.items() if other != name]
     settings = {
         "EDITOR_TOKENS": f"editor:{token_of('editor')}",
@@ -21,7 +22,7 @@ def start(name, **extra_settings):
         "PEER_TOKENS": ",".join(f"{peer}:{token_of(peer)}" for peer in [*PORTS, "peer"]),
         "SHARD_TOKEN": token_of(name),
     } | extra_settings
-    flags = f"--name {name} --data {name} --listen 127.0.0.1:{PORTS[name]}"
+    flags = f"--name {known_as or name} --data {known_as or name} --listen 127.0.0.1:{PORTS[name]}"
     command = [os.environ["PROGRAM"], *flags.split(), "--peer", f"127.0.0.1:{peer_port}"]
     shard = subprocess.Popen(command, env=os.environ | settings, stdout=subprocess.PIPE)
     assert shard.stdout.readline().startswith(b"listening")

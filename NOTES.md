@@ -2,34 +2,37 @@
 
 ## Open questions about the spec
 1. **Should a peer be unable to pose as another?** A shard shows its one token to all of its peers, so rule 7 holds only among peers that are trusted. One that sends the highest number in another's name keeps that shard's real summaries out, until every edition with it is dropped and it's forgotten. The alternative is a token for each pair of shards.
-2. **Should more spellings be one word?** "Sorensen" doesn't find "Sørensen", nor "Lukasz" "Łukasz", nor "GIESSEN" "Gießen". An invisible joiner splits a word. "10⁶" is "106", "2½" is "21" and "2", and a footnote mark joins its word, so "aspirin" doesn't find "aspirin¹". Changing these would change what old editions answer (rules 4 and 9), and every article would need sending again.
-3. **Should articles get only a third of the memory limit?** They get half, and nothing limits what else takes the rest, so a full shard can reach three quarters, where PUBLISH stops working. Editions can take it there, by keeping old summaries, and then dropping them helps. So can deleting most of its articles between two PUBLISHes, and then a restart helps. With a small limit and very many different words, PUBLISH may not fit even at half. A third would leave room for more of these, but a shard would hold a third fewer articles.
-4. **Should PUT refuse an article that would make the shard's summary too long?** It doesn't, so beyond about two million different words no new edition can have an edit, until enough articles are deleted.
-5. **Should a shard notice that a peer has one of its articles?** A summary has no article numbers, so it can't. The article is counted twice, and a coordinator that merges pages gets it twice.
+2. **Should articles get only a third of the memory limit?** They get half, and nothing limits what else takes the rest, so a full shard can reach three quarters, where PUBLISH stops working. Editions can take it there, by keeping old summaries, and then dropping them helps. So can deleting most of its articles between two PUBLISHes, and then a restart helps. With a small limit and very many different words, PUBLISH may not fit even at half. A third would leave room for more of these, but a shard would hold a third fewer articles.
+3. **Should PUT refuse an article that would make the shard's summary too long?** It doesn't, so beyond about two million different words no new edition can have an edit, until enough articles are deleted.
+4. **Should a shard notice that a peer has one of its articles?** A summary has no article numbers, so it can't. The article is counted twice, and a coordinator that merges pages gets it twice.
 
 ## Rules that must always hold
-1. With the same statistics, my article gets the same score whichever shard holds it.
+1. With the same statistics, my article gets the same score whichever shard holds it. Two editions with the same fingerprint give the same score to an article with the same words, for any query.
 2. A peer's newer summary replaces its older one, and is never added to it. A late or repeated one changes nothing.
 3. Paging within one edition never skips or repeats a match.
 4. An edition's answers never change, whatever is edited or sent afterwards.
 5. I get the best matches first, and nothing that I haven't been shown scores above the bound.
 6. What the shard has confirmed survives a crash, and half a summary is never used.
 7. Only a peer can speak for itself, only an editor can change articles, and only a coordinator can make, drop or search editions.
-8. A name is found, and scores the same, whether it's followed by ™, ℠, ® or a space.
+8. A name is found, and scores the same, whether it's followed by ™, ℠, ® or a space. In a new edition, that goes for Ⓡ, 🅪, 🅫 and 🅬 too.
 9. An edition that was made while ™ and ℠ were read as letters gives the same answers as it did then, to any query without those signs.
 10. A request that's stopped for lack of memory gets a reply, and after `ERR full` nothing has changed.
+11. An edition that was saved while "Løken" and "Loken" were different words answers every query exactly as that release did.
 
 ## Other rules that a user would notice
 - A coordinator decides when statistics are exchanged. It asks each shard to publish a summary, and then names the summaries that make up an edition. An edit is searchable only in an edition that's made after that.
 - An edition fixes the articles as well as the statistics. So a retracted article is still found in older editions, until they're dropped.
 - An edition lasts until a coordinator drops it. None expires.
 - The score is BM25, with no stemming and no stop words.
-- A word is a run of letters and digits, without its case or accents, so "IL-6" is "il" and "6", and "Sjögren" is "sjogren". Only its first 200 bytes count. A query's repeated word counts once.
-- In an abstract or a query, ™, ℠ and ® each end the word before them, are no part of any word, and add nothing to an article's length. Other signs that stand for letters or digits are read as those, so "Ca²⁺" is "ca2" and "5㎎" is "5mg".
-- A query is split by today's rule in every edition, but a saved article keeps the words that it was saved with. A position from an earlier release gets `ERR wrong_position` if its query's words are now different.
+- A word is a run of letters and digits, without its case or accents, so "IL-6" is "il" and "6", and "Sjögren" is "sjogren". A query's repeated word counts once.
+- Once case and accents are gone, ø is o, ł is l, đ and ð are d, ħ is h, ı is i, ß is ss, æ is ae, œ is oe, and þ is th. After that, only a word's first 200 bytes count.
+- U+200C, U+200D, U+2060 and U+FEFF are skipped, as if they weren't there.
+- A superscript digit or a fraction sign (¼, ½, ¾, U+2150 to U+215F, U+2189) straight after one of 0 to 9 begins a new word, so "10¹²" is "10" and "12", and "2½" is "2", "1" and "2".
+- In an abstract or a query, ™, ℠, ®, Ⓡ, 🅪, 🅫 and 🅬 each end the word before them, are no part of any word, and add nothing to an article's length. Other signs that stand for letters or digits are read as those, so "Ca²⁺" is "ca2" and "5㎎" is "5mg".
+- A position from the first release gets `ERR wrong_position` if its query has ™ or ℠, and so has other words now.
 - A PUT that leaves an article's words as they were, or a DELETE of no article, makes no new revision. Only the words are kept, so an abstract can't be read back.
 - An article's number is from 1 to 2^53 - 1. Keeping it on just one shard is the editor's job. If two have it, it's counted twice, and both return it.
-- A summary is refused if a word isn't in the form above, or if no articles could have its counts. One that reuses its number with other counts gets `ERR conflict`.
+- A summary is refused if a word isn't in the form above (where it may still have letters such as ø and ß), or if no articles could have its counts. One that reuses its number with other counts gets `ERR conflict`.
 - A summary may have 10^10 articles, 10^14 words and 32 MiB of lines, which is about two million different words. That goes for this shard's own too, so with more, PUBLISH gets `ERR too_long`.
 - A page has 1 to 1,000 matches. There may be 100 editions, each of up to 256 shards. A name is 1 to 64 ASCII letters, digits, `-`, `_` or `.`.
 - All coordinators share the editions, and any may drop one.

@@ -34,10 +34,16 @@ OK 1 f6ed63d2007afcdd38d4232be9700148 693147180 1:1049822123:100e1e66702599516bb
 ```
 
 ## Upgrading
-The first release read ™ and ℠ as the letters "tm" and "sm", so it saved `Keytruda™` as the word `keytrudatm`. Its data still opens, and its articles keep the words that they were saved with.
-- **Articles with ™ or ℠ need sending again** before they can be found by those names. Then `PUBLISH` and make a new edition. A `PUT` makes a new revision only if the words differ, so it's safe to send every article.
-- **All shards need this release before their scores for such names agree.**
-- An older edition gives the same answers as before to any query without ™ or ℠. Queries are split by the new rule in every edition, so there `Keytruda™` means `keytruda`, and an article that was saved with the sign is found by `keytrudatm`.
+Earlier releases split some text into other words. Their data still opens, and its articles keep the words that they were saved with until they're sent again.
+- **Send an article again if it has any of these,** and then `PUBLISH` and make a new edition. Until then a new edition misses it by those words, even if the query spells them as the article does. A `PUT` makes a new revision only if the words differ, so it's safe to send every article.
+  - ø, ł, đ, ð, ħ, ı, ß, æ, œ or þ, in either case, with any accent, or as a sign such as ℏ
+  - the invisible U+200C, U+200D, U+2060 or U+FEFF
+  - a superscript digit or a fraction sign straight after one of 0 to 9, as in `10⁶` or `2½`
+  - Ⓡ, 🅪, 🅫 or 🅬
+  - ™ or ℠, if the first release saved it, which read `Keytruda™` as `keytrudatm`
+- **An edition that's already saved keeps its fingerprint, its positions and its answers,** since it goes on splitting queries as the second release did. So there `loken` still misses "Løken". The exception is a query with ™ or ℠ in an edition from the first release, where `Keytruda™` now means `keytruda`.
+- **Upgrade every shard before you make the next edition.** A new edition never has a fingerprint that an earlier release would give, so their pages can't be merged. Summaries still pass between them.
+- **Take a backup if you may go back.** An earlier release refuses a data folder once a new edition has been saved in it.
 
 ## The protocol
 A request is a line of UTF-8, of up to 64 KiB. The first is `AUTH role token`, where the role is `editor`, `peer` or `coordinator`. A reply is `OK …` or `ERR reason`, and [src/refusal.stet](src/refusal.stet) explains each reason and says which ones close the connection. A write is confirmed only once it's on disk. After `ERR down` or no reply, send it again, since no request does its work twice. `ERR full` is different, as below.
@@ -57,6 +63,8 @@ A request is a line of UTF-8, of up to 64 KiB. The first is `AUTH role token`, w
 
 **To coordinate,** send `PUBLISH` to every shard, and then the same `EDITION` to each. After `ERR not_received`, wait and try again. After `ERR stale`, somebody has published since, so start over with a new name. Merge only the pages that have the same fingerprint.
 
+A word has no case or accents, so `loken` finds "Løken" and `GIESSEN` finds "Gießen", and "10⁶" is the words `10` and `6`. NOTES.md has the whole rule. **A footnote mark joins its word,** since it can't be told from the ² of "Ca²⁺". So "aspirin¹" is `aspirin1`, and `aspirin` doesn't find it.
+
 An article matches if it has any of the query's words. Its score is BM25 (k1 = 1.2, b = 0.75) in whole billionths. Matches come by falling score, and then by rising article number. `bound` is the score of the best match that's left, and it and `position` are `-` if there's none. So a merged match is in its final place once it scores above every shard's bound.
 
 ### After `ERR full`
@@ -70,9 +78,9 @@ A request that runs out of memory when its change may already have been saved ge
 ## How sure it is
 The proofs take the store's word for what its tables do. Unless they say otherwise, they cover only calls that don't panic. The main ones are in [src/proofs/answers.stet](src/proofs/answers.stet).
 
-**Proved about searching.** The first three start from the articles that the index finds for a word. That it finds the right ones, with the right counts, is only tested, because a proof can't follow a walk of that index. All of them start from the words that a text was split into.
+**Proved about searching.** The first three start from the articles that the index finds for a word. That it finds the right ones, with the right counts, is only tested, because a proof can't follow a walk of that index. A query is split in its edition's way, but which words that gives, for a query or an abstract, is only tested.
 - An article's score for a query is BM25, worked out from its words at the edition's revision and the sum of the edition's summaries, each counted once, and from nothing else. That the logarithm in a word's rarity is accurate is only tested.
-- On two shards whose editions have the same fingerprint, an article with the same words has the same score, unless two different texts have the same 128-bit hash.
+- On two shards whose editions have the same fingerprint, an article with the same words has the same score for any query, unless two different texts have the same 128-bit hash.
 - A reader who follows the positions to the end is shown every match exactly once, best first, whatever the pages' sizes and whatever is edited, sent or swept in between, so long as the edition isn't dropped. Only the last page is short, and the bound is the best score that's left.
 - A search's reply has exactly its page's matches, bound and position, and that position reads back as it was written.
 - Having a word more often never lowers what it adds to a score, and being longer never raises it. It adds at most 2.2 times its rarity, and working that out can't overflow.
@@ -81,7 +89,7 @@ The proofs take the store's word for what its tables do. Unless they say otherwi
 - Looking a word up in a summary gives the count on its line, or 0 if it had no line. A peer's summary is only used once its `END` has been read.
 - A summary with a higher number becomes its shard's newest, exactly as it was parsed, and leaves other shards' alone. The one that it replaces is gone, unless an edition has it. A late or repeated one changes nothing.
 - A new edition is made just when its summaries are their shards' newest and there are fewer than 100. Otherwise the refusal's reason is true, and nothing changes. A request that leaves this shard out is refused before that, and it's only tested that no other is.
-- Two editions have the same fingerprint just when they have the same shards, numbers and counts, with the same exception for the hash.
+- Two editions have the same fingerprint just when they have the same shards, numbers and counts and split queries in the same way, with the same exception for the hash. A new edition always splits them the new way.
 
 **Proved of every change,** whether a request or the sweeper makes it. A new shard's data starts out consistent and each change keeps it so, but nothing checks that of a data folder as it's opened.
 - No edition is altered, and nor is any summary. An edition's summaries stay for as long as it does.
@@ -99,7 +107,8 @@ The proofs take the store's word for what its tables do. Unless they say otherwi
 - A shard that's full of ordinary abstracts can still search and publish, and takes new articles in place of deleted ones. NOTES.md says where that stops.
 - A request that runs out of memory gets a reply, and after `ERR full` nothing has changed, even when many callers crowd the shard at once.
 - A position is refused for other words or another fingerprint.
-- A name is found, and scores the same, whether it's followed by ™, ℠, ® or a space. Every other character is split as in the first release, and an edition that it saved keeps its answers to queries without ™ or ℠.
+- A name is found, and scores the same, whether it's followed by a trademark sign or a space, and whether or not it's spelled plainly. Every character that Upgrading doesn't list is split as in the first release.
+- Editions that earlier releases saved keep their answers, as Upgrading says, and a summary may still have their articles' words.
 - Splitting words, parsing the rest of a request, which summaries are refused, delivering them to peers, and freeing old versions.
 
 ## Size

@@ -23,7 +23,7 @@ pub data Answer { fingerprint: Text, tag: Text, page: Page }
 pub fn answer(state: State, query: Query) -> Answer {
   // A search is refused only if there's no such edition, or the position has another tag.
   claim if state.statistics.edition(query.edition) is some(edition) {
-    tag = tag_for(edition, distinct_words(query.text))
+    tag = tag_for(edition, distinct_words(edition, query.text))
     if query.position is some(position) and position.tag != tag {
       fails :wrong_position
     } else {
@@ -44,14 +44,14 @@ pub fn answer(state: State, query: Query) -> Answer {
       result.page,
       state,
       edition,
-      distinct_words(query.text),
+      distinct_words(edition, query.text),
       query.position?.after,
       query.size,
     )
   }
 
   edition = state.statistics.edition(query.edition) else fail Refusal.no_edition
-  query_words = distinct_words(query.text)
+  query_words = distinct_words(edition, query.text)
   tag = tag_for(edition, query_words)
   if query.position is some(position) and position.tag != tag { fail Refusal.wrong_position }
 
@@ -61,11 +61,14 @@ pub fn answer(state: State, query: Query) -> Answer {
 }
 
 // A repeated word counts once, and the words' order doesn't count.
-fn distinct_words(text: Str) -> List<Text> {
-  claim every word: Text { result.has(word) == words.words_of(text).has(word) }
+fn distinct_words(edition: Edition, text: Str) -> List<Text> {
+  claim every word: Text {
+    result.has(word) == words.words_of(text, edition.splitting).has(word)
+  }
+
   claim every i in 1..result.size { result[i - 1] < result[i] }
 
-  Set.of(words.words_of(text)).keys().sorted()
+  Set.of(words.words_of(text, edition.splitting)).keys().sorted()
 }
 
 fn tag_for(edition: Edition, query_words: [Text]) -> Text {

@@ -4,7 +4,8 @@
 import server/store
 import ./articles { Revision }
 import ./refusal { Refusal }
-import ./summary { Summary, digest_of, hash, is_collision }
+import ./summary { Summary, digest_of, hash, is_collision, is_digest }
+import ./words { Splitting }
 
 part proofs/fingerprint
 
@@ -28,8 +29,15 @@ fn Source.key(self) -> (Name, Revision) { (@shard, @number) }
 pub type Sources = List<Source>
   where it.size <= max_shards and every i in 1..it.size { it[i - 1].shard < it[i].shard }
 
-// Two shards' scores are comparable if their editions have the same fingerprint.
-pub data Edition { sources: Sources, fingerprint: Text }
+// Two shards' scores are comparable if their editions have the same fingerprint. `splitting` is for
+// its queries, and its default is for editions that were saved without one.
+pub data Edition { sources: Sources, fingerprint: Text, splitting: Splitting = :v1 }
+
+// Goes before the summaries in what a fingerprint is the hash of. No shard's name has a #.
+table heading(splitting: Splitting) -> Str {
+  :v1 => ""
+  :v2 => "#v2\n"
+}
 
 // A summary is kept for as long as it's its shard's newest, or an edition has it.
 pub type Statistics {
@@ -164,9 +172,10 @@ pub fn Statistics.make_edition(edit self, name: Name, sources: Sources) -> Editi
         and sources.any(source => (@newest.row(source.shard) else -1) > source.number))
   }
 
-  // proofs/fingerprint.stet shows that this depends on every count of every summary.
+  // proofs/fingerprint.stet shows that this depends on every count of every summary, and on the
+  // splitting.
   claim if succeeds and not old @editions.has(name) {
-    result.fingerprint == hash(@manifest(sources))
+    result.splitting is :v2 and result.fingerprint == hash(@manifest(result))
   }
 
   // A refusal changes nothing, and a new edition changes nothing else.
@@ -188,7 +197,8 @@ pub fn Statistics.make_edition(edit self, name: Name, sources: Sources) -> Editi
 
   if @editions.size() >= max_editions { fail Refusal.too_many }
   contents = sources.map(source => "{source.label()} {@summary(source).digest}")
-  edition = Edition { sources, fingerprint: digest_of(contents.join("\n")) }
+  fingerprint = digest_of("{heading(words.latest)}{contents.join("\n")}")
+  edition = Edition { sources, fingerprint, splitting: words.latest }
   @editions.insert(name, edition)
   edition
 }
@@ -242,9 +252,13 @@ spec fn manifest_line(source: Source, summary: Summary?) -> [u8] {
   source.shard.bytes + ":" + signed_decimal(source.number) + " " + (summary?.digest.bytes else [])
 }
 
-// What an edition's fingerprint is the hash of.
-spec fn Statistics.manifest(self, sources: [Source]) -> [u8] {
+spec fn Statistics.manifest_lines(self, sources: [Source]) -> [u8] {
   sources.map(source => manifest_line(source, @held(source))).join("\n")
+}
+
+// What an edition's fingerprint is the hash of.
+spec fn Statistics.manifest(self, edition: Edition) -> [u8] {
+  heading(edition.splitting).bytes + @manifest_lines(edition.sources)
 }
 
 spec fn Statistics.is_used_by_edition(self, shard: Name, number: Revision) -> Bool {
@@ -255,7 +269,7 @@ spec fn Statistics.is_used_by_edition(self, shard: Name, number: Revision) -> Bo
 
 // Its summaries are all here, and its fingerprint is theirs.
 pub spec fn Statistics.backs(self, edition: Edition) -> Bool {
-  edition.fingerprint == hash(@manifest(edition.sources)) and every source in edition.sources {
+  edition.fingerprint == hash(@manifest(edition)) and every source in edition.sources {
     @held(source) is some(summary) and summary.is_well_formed()
   }
 }
@@ -276,9 +290,7 @@ pub spec fn Statistics.is_valid(self) -> Bool {
     }
   })
     and every name: Name {
-      if @editions.row(name) is some(edition) {
-        edition.fingerprint == hash(@manifest(edition.sources))
-      }
+      if @editions.row(name) is some(edition) { edition.fingerprint == hash(@manifest(edition)) }
     }
 }
 

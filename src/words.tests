@@ -3,13 +3,15 @@ import ./summary { digest_of }
 fn joined(text: Str) -> Text { words_of(text).join(" ") }
 
 test joined {
-  "IL-6 and TNF-α, in 12 mice." => "il 6 and tnf α in 12 mice"
-  "Sjögren SJO\u{308}GREN"      => "sjogren sjogren"
-  "5 µg, 5 μg of Ca²⁺"          => "5 μg 5 μg of ca2"
-  "ﬁbro\u{ad}sis"               => "fibrosis"
-  " \t—\r"                      => ""
-  "Keytruda™ in melanoma"       => "keytruda in melanoma"
-  "CoreValve™implant CareLink℠" => "corevalve implant carelink"
+  "IL-6 and TNF-α, in 12 mice."  => "il 6 and tnf α in 12 mice"
+  "Sjögren SJO\u{308}GREN"       => "sjogren sjogren"
+  "5 µg, 5 μg of Ca²⁺"           => "5 μg 5 μg of ca2"
+  "ﬁbro\u{ad}sis"                => "fibrosis"
+  " \t—\r"                       => ""
+  "Keytruda™ in melanoma"        => "keytruda in melanoma"
+  "CoreValve™implant CareLink℠"  => "corevalve implant carelink"
+  "10¹² 2½ 10⁻⁶ H2¹⁵O"           => "10 12 2 1 2 10 6 h2 15o"
+  "aspirin¹ 10₂ １０⁶ 10\u{ad}⁶" => "aspirin1 102 106 106"
 }
 
 test "a long word is cut between characters" {
@@ -23,6 +25,9 @@ test "a trademark sign, like a space, only keeps the words on its two sides apar
 ) {
   sign = each(" ", "®", "™", "℠", "Ⓡ", "🅪", "🅫", "🅬")
   expect words_of("{before}{sign}{after}") == words_of(before) + words_of(after)
+  if " ®™℠".contains(sign) {
+    expect words_of("{before}{sign}{after}", :v1) == words_of(before, :v1) + words_of(after, :v1)
+  }
 }
 
 const plain_spellings: List<(Text, Text)> = [
@@ -77,13 +82,13 @@ test "an exponent or a fraction never joins the number before it" (
 
 // Saved articles keep their words, so a query that's split in a new way gets new answers from old
 // editions. The digest is from the first release, and a new version of Unicode would change it too.
-test "every other character is split as it was when articles were first saved" {
+test "v1 splits every other character as it was when articles were first saved" {
   set_time_limit(120s)
   var splits = ""
   for code in 0..=0x10ffff {
     c = Char.of(u32(code)) else continue
     if c is '™' | '℠' { continue }
-    split = joined("a{c}b")
+    split = words_of("a{c}b", :v1).join(" ")
     if split != "a b" { splits.add("{code} {split}\n") }
   }
 
@@ -91,35 +96,60 @@ test "every other character is split as it was when articles were first saved" {
 }
 
 // That digest is from the second release.
-test "so is every character that follows a digit" {
+test "and every character that follows a digit" {
   set_time_limit(120s)
   var splits = ""
   for code in 0..=0x10ffff {
     c = Char.of(u32(code)) else continue
-    split = joined("1{c}b")
+    split = words_of("1{c}b", :v1).join(" ")
     if split != "1 b" { splits.add("{code} {split}\n") }
   }
 
   expect digest_of(splits) == "31dbb720d6b0b7a50a8a9d36e21c3959"
 }
 
+// What v1 has to be given for it to find v2's words.
+fn respelled(c: Char, follows_digit: Bool) -> Text {
+  if invisibles.contains("{c}") { return "" }
+  if "Ⓡ🅪🅫🅬".contains("{c}") { return "®" }
+  if follows_digit and raised_digits_and_fractions.contains("{c}") { return " {c}" }
+  "{c}"
+}
+
+test "v2 splits every character as v1 does, apart from those" {
+  set_time_limit(120s)
+  before = each("a", "1")
+  for code in 0..=0x10ffff {
+    c = Char.of(u32(code)) else continue
+    var expected = words_of("{before}{respelled(c, before == "1")}b", :v1).join(" ")
+    for (letters, plain) in plain_spellings {
+      if expected.is_ascii() { break }
+      for letter in letters.chars { expected = expected.replace("{letter}", plain) }
+    }
+
+    expect joined("{before}{c}b") == expected
+  }
+}
+
 test is_word {
-  "p53"  => true
-  "P53"  => false
-  "il-6" => false
-  "é"    => false
-  ""     => false
+  "p53"   => true
+  "løken" => true
+  "P53"   => false
+  "il-6"  => false
+  "é"     => false
+  ""      => false
 }
 
 // A peer refuses a whole summary if it has one word that fails this.
 test "whatever comes out of a text is a word" (text: Text) {
-  expect words_of(text).all(word => is_word(word))
+  expect words_of(text, each(Splitting.all)).all(word => is_word(word))
 }
 
 test "that holds for every character in the planes that have letters" {
   set_time_limit(120s)
+  splitting = each(Splitting.all)
   for code in 0..0x40000 {
     c = Char.of(u32(code)) else continue
-    expect words_of("{c}").all(word => is_word(word))
+    expect words_of("{c}", splitting).all(word => is_word(word))
   }
 }

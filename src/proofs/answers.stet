@@ -2,13 +2,13 @@
 part of search
 
 // If two shards reply with the same fingerprint, then an article with the same words has the same
-// score on both, whatever else they hold.
+// score on both for any query, whatever else they hold.
 pub proof fn same_score_on_any_shard(
   here: State,
   ours: Edition,
   there: State,
   theirs: Edition,
-  query_words: [Text],
+  text: Text,
   article: ArticleId,
 ) {
   require here.statistics.backs(ours), there.statistics.backs(theirs)
@@ -16,10 +16,16 @@ pub proof fn same_score_on_any_shard(
   require not statistics.has_collision(here.statistics, ours, there.statistics, theirs)
   require text_in(here, ours, article) == text_in(there, theirs, article)
 
-  claim score_in(here, ours, query_words, article) == score_in(there, theirs, query_words, article)
+  claim score_in(here, ours, distinct_words(ours, text), article)
+    == score_in(there, theirs, distinct_words(theirs, text), article)
 
   statistics.fingerprint_covers_summaries(here.statistics, ours, there.statistics, theirs)
-  same_counts_score_alike(here.statistics, there.statistics, ours.sources, query_words)
+  same_counts_score_alike(
+    here.statistics,
+    there.statistics,
+    ours.sources,
+    distinct_words(ours, text),
+  )
 }
 
 // An edition that a change doesn't drop gives every article the same score as before. `State.rules`
@@ -69,12 +75,13 @@ pub fn read_while_changing(
   claim succeeds and is_ranking(result)
   claim if succeeds and states[0].statistics.edition(name) is some(edition) {
     every it: Match {
-      result.has(it) == (score_in(states[0], edition, distinct_words(text), it.article) == it.score)
+      result.has(it)
+        == (score_in(states[0], edition, distinct_words(edition, text), it.article) == it.score)
     }
   }
 
   edition = states[0].statistics.edition(name) else panic("every state has it")
-  query_words = distinct_words(text)
+  query_words = distinct_words(edition, text)
   tag = tag_for(edition, query_words)
   var shown = List<Match>(), position: Position? = none, now: Size = 0
   loop {

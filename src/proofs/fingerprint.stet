@@ -8,13 +8,13 @@ pub spec fn has_same_counts(a: Statistics, b: Statistics, sources: [Source]) -> 
 }
 
 pub spec fn has_collision(a: Statistics, ours: Edition, b: Statistics, theirs: Edition) -> Bool {
-  is_collision(a.manifest(ours.sources), b.manifest(theirs.sources)) or any source in ours.sources {
+  is_collision(a.manifest(ours), b.manifest(theirs)) or any source in ours.sources {
     a.held(source) is some(one) and b.held(source) is some(other) and one.collides_with(other)
   }
 }
 
 // Two shards' editions have the same fingerprint just when they have the same summaries, with the
-// same counts.
+// same counts, and split queries in the same way.
 pub proof fn fingerprint_covers_summaries(
   a: Statistics,
   ours: Edition,
@@ -24,7 +24,9 @@ pub proof fn fingerprint_covers_summaries(
   require a.backs(ours), b.backs(theirs), not has_collision(a, ours, b, theirs)
 
   claim (ours.fingerprint == theirs.fingerprint)
-    == (ours.sources == theirs.sources and has_same_counts(a, b, ours.sources))
+    == (ours.splitting == theirs.splitting
+      and ours.sources == theirs.sources
+      and has_same_counts(a, b, ours.sources))
 
   our_lines = ours.sources.map(source => manifest_line(source, a.held(source)))
   their_lines = theirs.sources.map(source => manifest_line(source, b.held(source)))
@@ -38,9 +40,13 @@ pub proof fn fingerprint_covers_summaries(
     }
   }
 
+  has_no_heading(a, ours.sources)
+  has_no_heading(b, theirs.sources)
   if ours.fingerprint == theirs.fingerprint {
-    prove every line in our_lines { not line.has('\n') and line.size > 0 }
-    prove every line in their_lines { not line.has('\n') and line.size > 0 }
+    prove ours.splitting == theirs.splitting
+    prove a.manifest_lines(ours.sources) == b.manifest_lines(theirs.sources)
+    are_whole_lines(a, ours.sources)
+    are_whole_lines(b, theirs.sources)
     lines_read_back(our_lines)
     lines_read_back(their_lines)
     prove our_lines == their_lines
@@ -61,6 +67,22 @@ pub proof fn fingerprint_covers_summaries(
 }
 
 // ## Lemmas
+
+proof fn has_no_heading(statistics: Statistics, sources: [Source]) {
+  spec lines = statistics.manifest_lines(sources)
+  claim if sources.size == 0 { lines.size == 0 } else { lines.size > 0 and lines[0] != '#' }
+
+  if sources.size > 1 { has_no_heading(statistics, sources[..sources.size - 1]) }
+}
+
+proof fn are_whole_lines(statistics: Statistics, sources: [Source]) {
+  require every source in sources {
+    statistics.held(source) is some(held) and is_digest(held.digest)
+  }
+
+  spec lines = sources.map(source => manifest_line(source, statistics.held(source)))
+  claim every line in lines { not line.has('\n') and line.size > 0 }
+}
 
 proof fn lines_read_back(lines: [[u8]]) {
   require every line in lines { not line.has('\n') }
@@ -90,7 +112,7 @@ proof fn keeps_manifests(before: Statistics, after: Statistics) {
   claim every name: Name {
     if after.editions.row(name) is some(edition)
         and every source in edition.sources { identical(after.held(source), before.held(source)) } {
-      after.manifest(edition.sources) == before.manifest(edition.sources)
+      after.manifest(edition) == before.manifest(edition)
     }
   }
 }

@@ -1,10 +1,7 @@
 # Notes
 
 ## Open questions about the spec
-1. **Should a peer be unable to pose as another?** A shard shows its one token to all of its peers, so rule 7 holds only among peers that are trusted. One that sends the highest number in another's name keeps that shard's real summaries out, until every edition with it is dropped and it's forgotten. The alternative is a token for each pair of shards.
-2. **Should articles get only a third of the memory limit?** They get half, and nothing limits what else takes the rest, so a full shard can reach three quarters, where PUBLISH stops working. Editions can take it there, by keeping old summaries, and then dropping them helps. So can deleting most of its articles between two PUBLISHes, and then a restart helps. With a small limit and very many different words, PUBLISH may not fit even at half. A third would leave room for more of these, but a shard would hold a third fewer articles.
-3. **Should PUT refuse an article that would make the shard's summary too long?** It doesn't, so beyond about two million different words no new edition can have an edit, until enough articles are deleted.
-4. **Should a shard notice that a peer has one of its articles?** A summary has no article numbers, so it can't. The article is counted twice, and a coordinator that merges pages gets it twice.
+None.
 
 ## Rules that must always hold
 1. With the same statistics, my article gets the same score whichever shard holds it. Two editions with the same fingerprint give the same score to an article with the same words, for any query.
@@ -13,13 +10,14 @@
 4. An edition's answers never change, whatever is edited or sent afterwards.
 5. I get the best matches first, and nothing that I haven't been shown scores above the bound.
 6. What the shard has confirmed survives a crash, and half a summary is never used.
-7. Only a peer can speak for itself, only an editor can change articles, and only a coordinator can make, drop or search editions.
+7. Only someone who has a peer's token can speak for it. Whoever has it can, and its peers have it. Only an editor can change articles, and only a coordinator can make, drop or search editions.
 8. A name is found, and scores the same, whether it's followed by ™, ℠, ® or a space. In a new edition, that goes for Ⓡ, 🅪, 🅫 and 🅬 too.
 9. An edition that was made while ™ and ℠ were read as letters gives the same answers as it did then, to any query without those signs.
 10. A request that's stopped for lack of memory gets a reply, and after `ERR full` nothing has changed.
 11. An edition that was saved while "Løken" and "Loken" were different words answers every query exactly as that release did.
 
 ## Other rules that a user would notice
+- Peers are trusted, and a shard has one token, which it shows to them all. One that sends the highest number in another's name keeps that shard's real summaries out, until every edition with it is dropped and it's forgotten.
 - A coordinator decides when statistics are exchanged. It asks each shard to publish a summary, and then names the summaries that make up an edition. An edit is searchable only in an edition that's made after that.
 - An edition fixes the articles as well as the statistics. So a retracted article is still found in older editions, until they're dropped.
 - An edition lasts until a coordinator drops it. None expires.
@@ -33,12 +31,13 @@
 - A PUT that leaves an article's words as they were, or a DELETE of no article, makes no new revision. Only the words are kept, so an abstract can't be read back.
 - An article's number is from 1 to 2^53 - 1. Keeping it on just one shard is the editor's job. If two have it, it's counted twice, and both return it.
 - A summary is refused if a word isn't in the form above (where it may still have letters such as ø and ß), or if no articles could have its counts. One that reuses its number with other counts gets `ERR conflict`.
-- A summary may have 10^10 articles, 10^14 words and 32 MiB of lines, which is about two million different words. That goes for this shard's own too, so with more, PUBLISH gets `ERR too_long`.
+- A summary may have 10^10 articles, 10^14 words and 32 MiB of lines, which is about two million different words. That goes for this shard's own too. PUT doesn't check it, so with more, PUBLISH gets `ERR too_long` until enough articles are deleted.
 - A page has 1 to 1,000 matches. There may be 100 editions, each of up to 256 shards. A name is 1 to 64 ASCII letters, digits, `-`, `_` or `.`.
 - All coordinators share the editions, and any may drop one.
 - A position works only with the same words, in any order, and an edition with the same fingerprint.
 - A shard checks every 30 s that each peer has its newest summary, and sends it again if not.
 - A data folder keeps the name that it was first started with. If a shard loses its data or goes back to a backup, its peers refuse its reused numbers until they're told to FORGET it.
 - PUT gets `ERR full` once half of the memory limit (`STET_MEMORY`) is in use. A deleted or replaced article is removed after the next PUBLISH, once no edition has it. Until the shard restarts, another may then take its place, unless three fifths is in use.
+- Nothing limits what takes the rest of the memory. Editions can, and so can deleting most of a full shard's articles between two PUBLISHes. If their words are evenly spread over the index, deleting only some may make no room.
 - From three quarters of the limit, whatever adds data gets `ERR full`, even PUBLISH. A PUBLISH or SEARCH that doesn't fit gets it at any level, and a PUBLISH needs room for several copies of its summary. Any other request that's stopped for memory gets `ERR full` if nothing changed, or `ERR down` if something may have.
 - A connection is closed after five idle minutes, or if a request takes over two minutes to arrive.

@@ -23,6 +23,6 @@ for seed in [int(arg) for arg in sys.argv[1:]] or range(12):
         check_refill("128M", abstract, [share], editors=8)
     else:
         # These leave the most gaps in the index. So the rest have to go too before others are sure
-        # to fit, and no more than half may go before a PUBLISH. See question 3 in NOTES.md.
+        # to fit, and no more than half may go before a PUBLISH. NOTES.md says so.
         text_of = evenly_drawn(length, vocabulary)
         check_refill("128M", text_of, sorted({share, 0.5, 1}), editors=8 if length < 1000 else 1)

@@ -132,8 +132,9 @@ proof fn fraction_rises(weight: Int, slope: Int, damping: Int, x: Int, y: Int) {
 
   claim weight * x / (slope * x + damping) <= weight * y / (slope * y + damping)
 
-  // The quotient for x, times the divisor for y, is still within the dividend for y.
   quotient = weight * x / (slope * x + damping)
   prove weight - quotient * slope >= 0
+
+  // The quotient for x, times the divisor for y, is still within the dividend for y.
   prove quotient * (slope * y + damping) <= weight * y
 }

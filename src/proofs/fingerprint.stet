@@ -40,16 +40,18 @@ pub proof fn fingerprint_covers_summaries(
     }
   }
 
-  has_no_heading(a, ours.sources)
-  has_no_heading(b, theirs.sources)
   if ours.fingerprint == theirs.fingerprint {
-    prove ours.splitting == theirs.splitting
+    // No summary's line can pass for a heading, so equal manifests have the same one.
+    prove ours.splitting == theirs.splitting by {
+      has_no_heading(a, ours.sources)
+      has_no_heading(b, theirs.sources)
+    }
+
     prove a.manifest_lines(ours.sources) == b.manifest_lines(theirs.sources)
     are_whole_lines(a, ours.sources)
     are_whole_lines(b, theirs.sources)
     lines_read_back(our_lines)
     lines_read_back(their_lines)
-    prove our_lines == their_lines
     prove every i in 0..ours.sources.size {
       ours.sources[i] == theirs.sources[i]
         and a.held(ours.sources[i])?.digest == b.held(ours.sources[i])?.digest
@@ -61,9 +63,7 @@ pub proof fn fingerprint_covers_summaries(
         b.held(theirs.sources[i]),
       )
     }
-  } else if ours.sources == theirs.sources and has_same_counts(a, b, ours.sources) {
-    prove our_lines == their_lines
-  }
+  } else if ours.sources == theirs.sources and has_same_counts(a, b, ours.sources) {}
 }
 
 // ## Lemmas

@@ -15,6 +15,7 @@ import ./search
 import ./state { database, State }
 import ./statistics { Name, Source, Statistics }
 import ./stops
+import ./summary { Summary }
 
 // Returns the reply, without its last newline.
 pub fn run(edit connection: listener.Connection, caller: Caller, request: Request) -> Text {
@@ -124,9 +125,14 @@ fn publish() -> Source {
   source = Source { shard: snapshot.own_name(), number: snapshot.articles.revision }
   if snapshot.statistics.newest_of(source.shard) == source { return source }
 
-  summary = cores.compute(() => Frozen.of(snapshot.articles.summarize())) else fail Refusal.down
-  prove summary.is_well_formed()
+  summary = summarize(snapshot.articles)
   change(state => state.publish(source, summary))
+}
+
+fn summarize(articles: Articles) -> Frozen<Summary> {
+  claim if succeeds { result.is_well_formed() }
+
+  cores.compute(() => Frozen.of(articles.summarize())) else fail Refusal.down
 }
 
 fn list_shards(statistics: Statistics) -> Text {

@@ -133,6 +133,8 @@ proof fn fraction_rises(weight: Int, slope: Int, damping: Int, x: Int, y: Int) {
   claim weight * x / (slope * x + damping) <= weight * y / (slope * y + damping)
 
   quotient = weight * x / (slope * x + damping)
+
+  // From x to y, the dividend grows at least as fast as the divisor times that quotient.
   prove weight - quotient * slope >= 0
 
   // The quotient for x, times the divisor for y, is still within the dividend for y.

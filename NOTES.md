@@ -1,7 +1,7 @@
 # Notes
 
 ## Open questions about the spec
-None.
+- Do parentheses that change nothing, as in `(a) OR b` or `(a OR b)` for `a OR b`, count as other grouping? For now they do, so a position from one gets `ERR wrong_position` with the other. The ticket lets only spacing, quoting and spelling differ.
 
 ## Rules that must always hold
 1. With the same statistics, my article gets the same score whichever shard holds it. Two editions with the same fingerprint give the same score to an article with the same words, for any query.
@@ -10,11 +10,14 @@ None.
 4. An edition's answers never change, whatever is edited or sent afterwards.
 5. I get the best matches first, and nothing that I haven't been shown scores above the bound.
 6. What the shard has confirmed survives a crash, and half a summary is never used.
-7. Only someone who has a peer's token can speak for it. Whoever has it can, and its peers have it. Only an editor can change articles, and only a coordinator can make, drop or search editions.
+7. Only someone who has a peer's token can speak for it. Whoever has it can, and its peers have it. Only an editor can change articles, and only a coordinator can make, drop, search or count in editions.
 8. A name is found, and scores the same, whether it's followed by ™, ℠, ® or a space. In a new edition, that goes for Ⓡ, 🅪, 🅫 and 🅬 too.
 9. An edition that was made while ™ and ℠ were read as letters gives the same answers as it did then, to any query without those signs.
 10. A request that's stopped for lack of memory gets a reply, and after `ERR full` nothing has changed.
 11. An edition that was saved while "Løken" and "Loken" were different words answers every query exactly as that release did.
+12. Paging through `FIND` shows every article of the edition that satisfies my expression exactly once, best first, and no other, whatever is edited meanwhile. `COUNT` says how many that is.
+13. With the same fingerprint, an article with the same words matches an expression and scores the same, whichever shard holds it.
+14. Single words joined by `OR` get exactly the matches and scores that `SEARCH` gives those words.
 
 ## Other rules that a user would notice
 - Peers are trusted, and a shard has one token, which it shows to them all. One that sends the highest number in another's name keeps that shard's real summaries out, until every edition with it is dropped and it's forgotten.
@@ -34,10 +37,13 @@ None.
 - A summary may have 10^10 articles, 10^14 words and 32 MiB of lines, which is about two million different words. That goes for this shard's own too. PUT doesn't check it, so with more, PUBLISH gets `ERR too_long` until enough articles are deleted.
 - A page has 1 to 1,000 matches. There may be 100 editions, each of up to 256 shards. A name is 1 to 64 ASCII letters, digits, `-`, `_` or `.`.
 - All coordinators share the editions, and any may drop one.
-- A position works only with the same words, in any order, and an edition with the same fingerprint.
+- A position works only in the request that gave it, and an edition with the same fingerprint. SEARCH needs the same words, in any order. FIND needs the same terms, operators and parentheses, in the same order.
+- Only an article's words are kept, so a phrase matches across punctuation, even the end of a sentence.
+- Between quotes, parentheses are punctuation, and a part with no words and no `*` is skipped, so `"IL - (6)"` is `IL-6`. Punctuation may come before a `*`, so `IL-*` is `il*`.
+- An expression of nothing but white space such as U+00A0, which doesn't separate a line's fields, gets `ERR bad_query`.
 - A shard checks every 30 s that each peer has its newest summary, and sends it again if not.
 - A data folder keeps the name that it was first started with. If a shard loses its data or goes back to a backup, its peers refuse its reused numbers until they're told to FORGET it.
 - PUT gets `ERR full` once half of the memory limit (`STET_MEMORY`) is in use. A deleted or replaced article is removed after the next PUBLISH, once no edition has it. Until the shard restarts, another may then take its place, unless three fifths is in use.
 - Nothing limits what takes the rest of the memory. Editions can, and so can deleting most of a full shard's articles between two PUBLISHes. If their words are evenly spread over the index, deleting only some may make no room.
-- From three quarters of the limit, whatever adds data gets `ERR full`, even PUBLISH. A PUBLISH or SEARCH that doesn't fit gets it at any level, and a PUBLISH needs room for several copies of its summary. Any other request that's stopped for memory gets `ERR full` if nothing changed, or `ERR down` if something may have.
+- From three quarters of the limit, whatever adds data gets `ERR full`, even PUBLISH. A PUBLISH, SEARCH, FIND or COUNT that doesn't fit gets it at any level, and a PUBLISH needs room for several copies of its summary. Any other request that's stopped for memory gets `ERR full` if nothing changed, or `ERR down` if something may have.
 - A connection is closed after five idle minutes, or if a request takes over two minutes to arrive.

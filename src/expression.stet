@@ -1,0 +1,29 @@
+// A reviewer's search strategy, as FIND and COUNT take it.
+
+// A prefix stands for every word that begins with it, itself included.
+pub data Pattern { word: Text, is_prefix: Bool }
+
+// Its patterns stand for words that are next to each other, in this order.
+pub type Term = List<Pattern> where it.size > 0
+
+pub table Operator | keyword: Str {
+  all_of           | "AND"
+  any_of           | "OR"
+  first_only       | "NOT"
+}
+
+// A group is the whole text, or what a pair of parentheses holds. It has at least one operand.
+pub type Expression = term(Term) | group(Operator, operands: List<Expression>)
+
+// Two expressions have the same text just when they differ only in spacing, quoting and spelling.
+pub fn Expression.canonical_text(self) -> Text {
+  match self {
+    :term(term) => "\"{term.map(pattern => pattern.canonical_text()).join(" ")}\""
+    :group(operator, operands) =>
+      "({operands.map(operand => operand.canonical_text()).join(" {operator.keyword} ")})"
+  }
+}
+
+fn Pattern.canonical_text(self) -> Text {
+  if @is_prefix { "{@word}*" } else { @word }
+}

@@ -1,0 +1,58 @@
+fn parsed(text: Str) -> Text { parse(text, :v2).canonical_text() }
+
+test parsed {
+  `IL-6`                         => `("il 6")`
+  `“IL 6”`                       => `("il 6")`
+  `”IL - (6)"`                   => `("il 6")`
+  `"randomi* controlled Trial*"` => `("randomi* controlled trial*")`
+  `Senior-Løk* OR IL-* OR 2½*`   => `("senior lok*" OR "il*" OR "2 1 2*")`
+  `a NOT "NOT" NOT not NOT NOT*` => `("a" NOT "not" NOT "not" NOT "not*")`
+  `(a OR"b")NOT(c AND AND/OR)`   => `(("a" OR "b") NOT ("c" AND "and or"))`
+  `((a)) OR b`                   => `((("a")) OR "b")`
+}
+
+test "any of Unicode's white space separates terms, operators and parts" {
+  space = each("\t", "\u{b}", "\u{85}", "\u{a0}", "\u{2009}", "\u{2028}", "\u{3000}")
+  expect parsed(` a OR "b* c" `.replace(" ", space)) == `("a" OR "b* c")`
+  expect parsed("a{space}b") fails :bad_query
+}
+
+test "a term is split in its edition's way" {
+  expect parse("Løk* OR 10⁶", :v1).canonical_text() == `("løk*" OR "106")`
+}
+
+test "anything else is refused" {
+  bad_operators = [
+    "a b",
+    "a and b",
+    `a"b"`,
+    "a(b)",
+    "(a)(b)",
+    "a OR b AND c",
+    "NOT a",
+    "a OR",
+    "OR",
+  ]
+  bad_pairs = ["", "(a", "a)", "(a))", "()", `"a b`, `a"`, `"a" OR "`]
+  bad_terms = [`""`, "a OR ?", "*", "*a", "a*b", "a**", "a*,", "a*-b", `"a b"*`, `"a *"`, `"a -*"`]
+  for text in bad_operators[..] + bad_pairs + bad_terms { expect parsed(text) fails :bad_query }
+}
+
+test "there may be 1,000 terms in all, and parentheses 32 deep" {
+  expect parsed("{"(a OR b) AND ".repeat(499)}c-d AND e") succeeds
+  expect parsed("{"(a OR b) AND ".repeat(500)}c") fails :bad_query
+  expect parsed("{"(".repeat(32)}a{")".repeat(32)}") succeeds
+  depth = each(33, 30_000)
+  expect parsed("{"(".repeat(depth)}a{")".repeat(depth)}") fails :bad_query
+}
+
+const pieces: List<Text> = ["a", "É-b*", `"c d"`, " OR ", " AND ", " NOT ", "(", ")", "“", "*", " "]
+
+// So no two expressions have the same canonical text, which a position's tag relies on.
+test "an expression's canonical text reads back as that expression" {
+  for number in 0..pieces.size.pow(5) {
+    text = List.filled_by(5, at => pieces[number / pieces.size.pow(at) % pieces.size]).join("")
+    expression = parse(text, :v2) catch _ { continue }
+    expect parse(expression.canonical_text(), :v2) == :group(:any_of, [expression])
+  }
+}

@@ -3,6 +3,10 @@
 // A prefix stands for every word that begins with it, itself included.
 pub data Pattern { word: Text, is_prefix: Bool }
 
+pub fn Pattern.stands_for(self, word: Str) -> Bool {
+  if @is_prefix { word.starts_with(@word) } else { word == @word }
+}
+
 // Its patterns stand for words that are next to each other, in this order.
 pub type Term = List<Pattern> where it.size > 0
 
@@ -14,6 +18,17 @@ pub table Operator | keyword: Str {
 
 // A group is the whole text, or what a pair of parentheses holds. It has at least one operand.
 pub type Expression = term(Term) | group(Operator, operands: List<Expression>)
+
+pub fn Expression.patterns(self) -> Set<Pattern> {
+  match self {
+    :term(term) => Set.of(term)
+    :group(_, operands) => {
+      var patterns = Set<Pattern>()
+      for operand in operands { patterns.add_all(operand.patterns()) }
+      patterns
+    }
+  }
+}
 
 // Two expressions have the same text just when they differ only in spacing, quoting and spelling.
 pub fn Expression.canonical_text(self) -> Text {

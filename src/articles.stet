@@ -1,6 +1,7 @@
 // This shard's own articles. Each edit makes a new revision, and an article's earlier versions are
 // kept, so that the articles can be read as they were at an earlier revision.
 import server/store
+import ./expression { Pattern }
 import ./summary { Builder, Summary }
 import ./words
 
@@ -77,6 +78,9 @@ VersionIndexes is store.Indexes<VersionKey, Version> {
     @until.add_amount(version.until, length)
   }
 }
+
+// Reading an article's words takes about as long as reading this many entries of the index.
+const entries_per_read = 20
 
 // An article that has a word, and how many times.
 pub data Posting { article: ArticleId, occurrences: Length, length: Length }
@@ -161,6 +165,47 @@ pub fn Articles.postings(self, word: Str, revision: Revision) -> List<Posting> {
   }
 
   postings
+}
+
+// The number of index entries for a pattern's words, over all versions. It doesn't read them.
+pub fn Articles.entry_count(self, pattern: Pattern) -> Size {
+  entries = @versions.all_by(it => it.postings)
+  if pattern.is_prefix {
+    entries.with_prefix(pattern.word).count()
+  } else {
+    entries.under(pattern.word).count()
+  }
+}
+
+// Returns every article that had a word for any of the patterns at that revision. If it's quicker
+// to read all of the articles than those words' index entries, it returns them all.
+pub fn Articles.candidates(self, patterns: Set<Pattern>, revision: Revision) -> Set<ArticleId> {
+  if patterns.keys().sum(pattern => @entry_count(pattern)) > entries_per_read * @versions.size() {
+    return Set.of(@versions.all().map(row => row.key().0))
+  }
+
+  var found = Set<ArticleId>()
+  for pattern in patterns {
+    if not pattern.is_prefix {
+      for posting in @postings(pattern.word, revision) { found.add(posting.article) }
+      continue
+    }
+
+    for row in @versions.all_by(it => it.postings).with_prefix(pattern.word) {
+      (article, added) = row.key()
+      if added <= revision and wide(revision) < row.walk_key().1 { found.add(article) }
+    }
+  }
+
+  found
+}
+
+// Returns the article's words, with a space between them, or none if that revision didn't have it.
+pub fn Articles.text_at(self, article: ArticleId, revision: Revision) -> Text? {
+  var newest_first = @versions.all().under(article).through((article, revision)).reversed()
+  newest = try newest_first.next()
+  version = newest.value()
+  if revision < version.until { version.words } else { none }
 }
 
 // Describes the current revision. It reads one index entry for each word, and no rows.

@@ -23,6 +23,18 @@ test "the articles can be read as they were at each revision" {
   expect articles.found("warfarin", 3) == ["7: 1 of 1"]
 }
 
+test "every article is a candidate for a prefix that has most of the index" {
+  var articles = Articles()
+  articles.put(7, List.filled_by(100, at => "β{at}").join(" "))
+  articles.put(8, "γ")
+  articles.delete(7)
+
+  expect articles.entry_count(Pattern { word: "β1", is_prefix: false }) == 1
+  expect articles.entry_count(Pattern { word: "β1", is_prefix: true }) == 11
+  expect articles.candidates(Set.of([Pattern { word: "β1", is_prefix: true }]), 2).keys() == [7]
+  expect articles.candidates(Set.of([Pattern { word: "β", is_prefix: true }]), 2).keys() == [7, 8]
+}
+
 test "a summary counts each current article once for each word that it has" {
   var articles = Articles()
   expect articles.summarize().articles == 0
@@ -88,6 +100,26 @@ fn expect_postings(articles: Articles, revision: Revision, library: Library) {
   }
 }
 
+fn expect_candidates(articles: Articles, revision: Revision, library: Library) {
+  patterns: List<(Text, Bool, List<Word>)> = [
+    ("p", true, [:p5, :p53]),
+    ("p5", true, [:p5, :p53]),
+    ("p5", false, [:p5]),
+    ("p53", true, [:p53]),
+  ]
+
+  for (word, is_prefix, meant) in patterns {
+    expected = library.filter((_, text) => text.any(it => meant.has(it)))
+    expect articles.candidates(Set.of([Pattern { word, is_prefix }]), revision)
+      == Set.of(expected.map((article, _) => ArticleId(article)))
+  }
+
+  for article in 1..=4 {
+    expect articles.text_at(article, revision)
+      == library.get(article).map(text => text.map(word => word.name).join(" "))
+  }
+}
+
 fn expect_summary(summary: Summary, library: Library) {
   texts = library.values()
   expect summary.articles == texts.size and summary.total_length == texts.sum(text => text.size)
@@ -121,6 +153,7 @@ test "each revision that's kept reads as it did, through any edits and sweeps" (
     for revision, as_it_was in history {
       if published.has(revision) or revision > (published.last() else -1) {
         expect_postings(articles, revision, as_it_was)
+        expect_candidates(articles, revision, as_it_was)
       }
     }
   }

@@ -48,7 +48,7 @@ pub fn Caller.may_make(self, request: Request) -> Bool {
   match request {
     :put(_, _) | :delete(_) => @role is :editor
     :summary(_) => @role is :peer
-    :publish | :forget(_) | :edition(_, _) | :editions | :drop(_) | :search(_) =>
+    :publish | :forget(_) | :edition(_, _) | :editions | :drop(_) | :search(_) | :count(_, _) =>
       @role is :coordinator
     :shards => @role is :peer | :coordinator
   }

@@ -15,6 +15,7 @@ import ./search
 import ./state { database, State }
 import ./statistics { Name, Source, Statistics }
 import ./stops
+import ./strategy
 import ./summary { Summary }
 
 // Returns the reply, without its last newline.
@@ -59,9 +60,10 @@ pub fn run(edit connection: listener.Connection, caller: Caller, request: Reques
   }
 
   claim before search.answer(_, _) { caller.role is :coordinator }
+  claim before strategy.count(_, _, _) { caller.role is :coordinator }
 
   // A write is only confirmed once the store has saved it.
-  claim if succeeds and request is not :publish | :shards | :editions | :search(_) {
+  claim if succeeds and request is not :publish | :shards | :editions | :search(_) | :count(_, _) {
     saved_state.Database.change returned _
   }
 
@@ -69,6 +71,14 @@ pub fn run(edit connection: listener.Connection, caller: Caller, request: Reques
   claim if succeeds and request is :search(query) {
     any search.answer(_, asked) returned found {
       asked == query and result == protocol.format_answer(found)
+    }
+  }
+
+  claim if succeeds and request is :count(name, text) {
+    any strategy.count(_, asked_name, asked_text) returned count {
+      asked_name == name
+        and asked_text == text
+        and result == "OK {count.fingerprint} {count.matches}"
     }
   }
 
@@ -115,6 +125,11 @@ pub fn run(edit connection: listener.Connection, caller: Caller, request: Reques
       snapshot = database.state()
       answer = cores.compute(() => search.answer(snapshot, query)) else fail Refusal.down
       protocol.format_answer(answer)
+    }
+    :count(name, text) => {
+      snapshot = database.state()
+      count = cores.compute(() => strategy.count(snapshot, name, text)) else fail Refusal.down
+      "OK {count.fingerprint} {count.matches}"
     }
   }
 }

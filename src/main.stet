@@ -19,6 +19,7 @@ import ./room { Peak, PeakVersions }
 import ./search
 import ./state { database }
 import ./statistics { Name, Statistics }
+import ./strategy
 import ./sweeper
 import ./talk
 
@@ -30,6 +31,7 @@ claim never uses Statistics.forget except [commands.run]
 claim never uses Statistics.make_edition except [commands.run]
 claim never uses Statistics.drop_edition except [commands.run]
 claim never uses search.answer except [commands.run]
+claim never uses strategy.count except [commands.run]
 
 data Options {
   name: Name,                 // what peers and coordinators call this shard

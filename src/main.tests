@@ -89,6 +89,7 @@ test "each request is refused to the roles that it isn't for" {
       ("coordinator", "EDITIONS"),
       ("coordinator", "DROP e"),
       ("coordinator", "SEARCH e 1 - aspirin"),
+      ("coordinator", "COUNT e aspirin"),
       ("peer coordinator", "SHARDS"),
     ]
 
@@ -463,6 +464,81 @@ test "a name or a number is found however it's spelled" {
 test "a peer's summary may have words that an earlier release saved" {
   with_shard(() => {
     expect peer("north", "SUMMARY 1 1 2\ngießen 1\nløken 1\nEND") == "OK"
+  })
+}
+
+// ## Search strategies
+
+const review_fingerprint = "ad54b260f386e28ad68600b26761624c"
+
+// The shard a, with six articles in the edition e.
+fn with_review(scenario: fn()) {
+  flags: List<Text> = ["--name", "a", "--listen", "127.0.0.1:8090", "--data", "data"]
+  scenarios.run(main, settings: flags + tokens(), () => {
+    texts = [
+      "IL-6 drives tumour growth",
+      "IL-2 given for 6 weeks shrank tumours",
+      "Tumour IL-6 in mice with tumours",
+      "Randomised controlled trial of aspirin",
+      "Aspirin in randomized controlled trials",
+      "Controlled aspirin trial, not randomised",
+    ]
+
+    for at, text in texts { expect editor("PUT {at + 1} {text}") == "OK {at + 1}" }
+    expect coordinator("PUBLISH") == "OK a:6" and edition("e a:6") == review_fingerprint
+    scenario()
+  })
+}
+
+test "COUNT says how many articles satisfy an expression" {
+  with_review(() => {
+    counts = [
+      ("IL-6", 2),
+      ("il AND 6", 3),
+      (`"6 il"`, 0),
+      ("tumour*", 3),
+      ("zebra*", 0),
+      ("(IL-6 OR aspirin)NOT(mice OR randomized)", 3),
+    ]
+
+    for (text, count) in counts {
+      expect coordinator("COUNT e {text}") == "OK {review_fingerprint} {count}"
+    }
+  })
+}
+
+fn nested(depth: Size) -> Text { "{"(".repeat(depth)}il{")".repeat(depth)}" }
+
+fn alternatives(terms: Size) -> Text { List.filled(terms, "il").join(" OR ") }
+
+test "a bad expression is refused, and leaves the connection open" {
+  with_review(() => {
+    texts: List<Text> = [
+      "aspirin trial",
+      "aspirin and trial",
+      "il OR aspirin AND trial",
+      "NOT mice",
+      "il AND NOT mice",
+      "il OR",
+      "(il",
+      "()",
+      `"il 6`,
+      "il OR ?",
+      "*",
+      "tum*r",
+      "tumour**",
+      `"il 6"*`,
+      "\u{a0}",
+    ]
+
+    (request, paging) = ("COUNT", "")
+    expect send("cora", "AUTH coordinator {token_of("cora")}") == "OK cora"
+    for text in texts + [nested(33), alternatives(1001)] {
+      expect send("cora", "{request} e{paging} {text}") == "ERR bad_query"
+    }
+
+    expect send("cora", "{request} nowhere{paging} (il") == "ERR no_edition"
+    expect send("cora", "{request} e{paging}") == "ERR syntax"
   })
 }
 

@@ -22,6 +22,7 @@ pub type Request =
   | editions
   | drop(edition: Name)
   | search(Query)
+  | count(edition: Name, expression: Text)
 
 pub fn parse(line: [u8]) -> Request? {
   // A search goes on from the position in its line, and starts again only if that's `-`.
@@ -60,6 +61,7 @@ pub fn parse(line: [u8]) -> Request? {
       position: if position == "-" { none } else { some(try parse_position(position)) },
       text: fields[4..].join(" "),
     })
+    ["COUNT", edition, _, ..] => :count(try Name.of(edition), fields[2..].join(" "))
     else => none
   }
 }
@@ -182,6 +184,8 @@ test parse {
   "SEARCH e 0 - a"            => none
   "SEARCH e 1001 - a"         => none
   "SEARCH e 1 7:5 a"          => none
+  "COUNT e (a  b"             => :count("e", "(a b")
+  "COUNT e "                  => none
   "put 7 text"                => none
   ""                          => none
   "SUMMARY 1 2 3"             => :summary(SummaryHeader { number: 1, articles: 2, total_length: 3 })

@@ -80,9 +80,7 @@ fn score_articles(state: State, edition: Edition, query_words: [Text]) -> Map<Ar
   spec can_score = state.statistics.backs(edition) and state.articles.is_indexed()
   claim if can_score { are_scores(result, state, edition, query_words) }
 
-  own_name = state.own_name()
-  own = edition.sources.first_where(source => source.shard == own_name)
-    else panic("an edition is refused unless it includes this shard")
+  revision = state.revision_in(edition)
   summaries = edition.sources.map(source => state.statistics.summary(source))
   var scores = Map<ArticleId, Size>()
   for at, word in query_words {
@@ -90,14 +88,14 @@ fn score_articles(state: State, edition: Edition, query_words: [Text]) -> Map<Ar
 
     spec before = scores
     scorer = Scorer(overall_statistics(summaries, word))
-    postings = state.articles.postings(word, own.number)
+    postings = state.articles.postings(word, revision)
     add_word(edit scores, scorer, postings)
 
     proof adds_up(state.statistics, edition.sources, summaries, word)
     prove if can_score {
       are_scores(scores, state, edition, query_words[..at] + [word])
     } by {
-      prove own_revision(state, edition) == own.number
+      prove own_revision(state, edition) == revision
       scores_one_more_word(
         state,
         edition,

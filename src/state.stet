@@ -2,7 +2,7 @@
 import server/saved_state
 import server/store
 import ./articles { Articles, Revision }
-import ./statistics { Name, Source, Statistics }
+import ./statistics { Edition, Name, Source, Statistics }
 import ./summary { Summary }
 
 // This shard's own summaries are in `statistics` beside its peers', under `name`.
@@ -57,6 +57,14 @@ pub fn State.own_summary(self) -> (Source, Frozen<Summary>)? {
 
 // The revisions that this shard's newest summary and its editions describe.
 pub fn State.published_revisions(self) -> List<Revision> { @statistics.numbers_of(@own_name()) }
+
+// The revision that the edition has from this shard.
+pub fn State.revision_in(self, edition: Edition) -> Revision {
+  own_name = @own_name()
+  own = edition.sources.first_where(source => source.shard == own_name)
+    else panic("an edition is refused unless it includes this shard")
+  own.number
+}
 
 // Takes a peer's summary, which mustn't pass for one of this shard's.
 pub fn State.receive(edit self, source: Source, summary: Frozen<Summary>) {

@@ -85,6 +85,54 @@ pub fn digest_of(text: Str) -> Text {
   codec.hex(sha256.sha256(text)[..16])
 }
 
+// ## Prefixes
+
+// A line of a listing, and all that follows it.
+data Cursor { word: Str, count: ArticleCount, rest: Str }
+
+// Adds up each word's counts over the summaries, and returns the highest total of any that begins
+// with the prefix, or 0. There may be millions, so it merges the listings and keeps no table.
+pub fn commonest_count(summaries: [Frozen<Summary>], prefix: Str) -> Size {
+  starts = summaries.filter_map(summary => cursor_at(summary.lines_from(prefix), prefix))
+  var cursors = Heap.of(starts, (a, b) => a.word < b.word)
+  var word: Str = "", total: Size = 0, highest: Size = 0
+  while cursors.pop((a, b) => a.word < b.word) is some(cursor) {
+    total = if cursor.word == word { total + cursor.count } else { cursor.count }
+    word = cursor.word
+    highest = max(highest, total)
+    if cursor_at(cursor.rest, prefix) is some(next) {
+      cursors.push(next, (a, b) => a.word < b.word)
+    }
+  }
+
+  highest
+}
+
+// It's none unless the first line's word begins with the prefix.
+fn cursor_at(lines: Str, prefix: Str) -> Cursor? {
+  from lines
+
+  (line, after) = lines.cut('\n')
+  rest = try after
+  (word, count) = parse_line(line) else panic("a Builder wrote the line")
+  if word.starts_with(prefix) { Cursor { word, count, rest } } else { none }
+}
+
+// The listing without the lines of earlier words.
+fn Summary.lines_from(self, word: Str) -> Str {
+  from self
+
+  var low: Size = 0, high = @listing.size
+  while low < high {
+    middle = (low + high) / 2
+    start = if @listing.bytes[..middle].find_last('\n') is some(at) { at + 1 } else { 0 }
+    (line, _) = @listing[start..].cut('\n')
+    if line.cut(' ').0 < word { low = start + line.size + 1 } else { high = start }
+  }
+
+  @listing[low..]
+}
+
 // ## Making a summary
 
 // The only way to make a Summary. It refuses counts that no set of articles could have.

@@ -22,6 +22,42 @@ test "words that begin alike are told apart" {
   expect counts == [0, 1, 12, 0, 3, 0, 4, 5, 0]
 }
 
+type Letter = a | b | z
+type Letters = List<Letter> where 1 <= it.size <= 3
+type SmallCount = Int where 1 <= it <= 9
+
+fn spelled(letters: Letters) -> Text {
+  letters.map(letter => letter.name).join("").replace("z", "β")
+}
+
+test "a prefix's commonest word has the highest total over the summaries" (
+  shards: List<Map<Letters, SmallCount>>,
+  prefix: Letters,
+) {
+  var totals = Map<Letters, Int>(), summaries = List<Frozen<Summary>>()
+  for counts in shards {
+    for letters, count in counts { totals.get_or_insert(letters, 0) += count }
+    lines = counts.map((letters, count) => "{spelled(letters)} {count}").sorted()
+    summaries.push(Frozen.of(summary_of(9, 9 * lines.size, lines.map(line => line[..]))))
+  }
+
+  for size in 1..=prefix.size {
+    highest = totals.filter((letters, _) => letters.starts_with(prefix[..size])).values().max()
+    expect commonest_count(summaries, spelled(copy prefix[..size])) == (highest else 0)
+  }
+}
+
+test "that word needn't be the commonest in any one summary" {
+  summaries = [
+    Frozen.of(summary_of(9, 99, ["o 9", "p 5", "p53 3", "q 9"])),
+    Frozen.of(summary_of(0, 0, [])),
+    Frozen.of(summary_of(9, 99, ["p5 5", "p53 4"])),
+  ]
+
+  counts = ["a", "p", "p53", "p531", "q", "z"].map(prefix => commonest_count(summaries, prefix))
+  expect counts == [0, 7, 7, 0, 9, 0]
+}
+
 test "counts that no articles could have are refused" {
   expect summary_of(2, 4, ["a 2", "b 2"]) succeeds
   expect summary_of(2, 0, []) succeeds

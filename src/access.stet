@@ -48,8 +48,8 @@ pub fn Caller.may_make(self, request: Request) -> Bool {
   match request {
     :put(_, _) | :delete(_) => @role is :editor
     :summary(_) => @role is :peer
-    :publish | :forget(_) | :edition(_, _) | :editions | :drop(_) | :search(_) | :count(_, _) =>
-      @role is :coordinator
+    :publish | :forget(_) | :edition(_, _) | :editions | :drop(_) => @role is :coordinator
+    :search(_) | :find(_) | :count(_, _) => @role is :coordinator
     :shards => @role is :peer | :coordinator
   }
 }

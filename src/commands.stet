@@ -60,16 +60,24 @@ pub fn run(edit connection: listener.Connection, caller: Caller, request: Reques
   }
 
   claim before search.answer(_, _) { caller.role is :coordinator }
+  claim before strategy.find(_, _) { caller.role is :coordinator }
   claim before strategy.count(_, _, _) { caller.role is :coordinator }
 
   // A write is only confirmed once the store has saved it.
-  claim if succeeds and request is not :publish | :shards | :editions | :search(_) | :count(_, _) {
+  claim if succeeds
+      and request is not :publish | :shards | :editions | :search(_) | :find(_) | :count(_, _) {
     saved_state.Database.change returned _
   }
 
   // A search's reply is the answer to the query that was asked.
   claim if succeeds and request is :search(query) {
     any search.answer(_, asked) returned found {
+      asked == query and result == protocol.format_answer(found)
+    }
+  }
+
+  claim if succeeds and request is :find(query) {
+    any strategy.find(_, asked) returned found {
       asked == query and result == protocol.format_answer(found)
     }
   }
@@ -124,6 +132,11 @@ pub fn run(edit connection: listener.Connection, caller: Caller, request: Reques
     :search(query) => {
       snapshot = database.state()
       answer = cores.compute(() => search.answer(snapshot, query)) else fail Refusal.down
+      protocol.format_answer(answer)
+    }
+    :find(query) => {
+      snapshot = database.state()
+      answer = cores.compute(() => strategy.find(snapshot, query)) else fail Refusal.down
       protocol.format_answer(answer)
     }
     :count(name, text) => {

@@ -30,6 +30,19 @@ pub fn Expression.patterns(self) -> Set<Pattern> {
   }
 }
 
+// Those of the terms that aren't within the right side of any NOT.
+pub fn Expression.scored_patterns(self) -> Set<Pattern> {
+  match self {
+    :term(term) => Set.of(term)
+    :group(:first_only, operands) => operands[0].scored_patterns()
+    :group(:all_of | :any_of, operands) => {
+      var patterns = Set<Pattern>()
+      for operand in operands { patterns.add_all(operand.scored_patterns()) }
+      patterns
+    }
+  }
+}
+
 // Two expressions have the same text just when they differ only in spacing, quoting and spelling.
 pub fn Expression.canonical_text(self) -> Text {
   match self {

@@ -31,6 +31,7 @@ claim never uses Statistics.forget except [commands.run]
 claim never uses Statistics.make_edition except [commands.run]
 claim never uses Statistics.drop_edition except [commands.run]
 claim never uses search.answer except [commands.run]
+claim never uses strategy.find except [commands.run]
 claim never uses strategy.count except [commands.run]
 
 data Options {

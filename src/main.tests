@@ -89,6 +89,7 @@ test "each request is refused to the roles that it isn't for" {
       ("coordinator", "EDITIONS"),
       ("coordinator", "DROP e"),
       ("coordinator", "SEARCH e 1 - aspirin"),
+      ("coordinator", "FIND e 1 - aspirin"),
       ("coordinator", "COUNT e aspirin"),
       ("peer coordinator", "SHARDS"),
     ]
@@ -323,8 +324,11 @@ test "of two coordinators that want one name for different editions, only one ge
 data ShownPage { fingerprint: Text, bound: Text, position: Text, matches: List<Text> }
 
 fn search(edition_name: Str, size: Int, position: Str, text: Str) -> ShownPage {
-  lines =
-    coordinator("SEARCH {edition_name} {size} {position} {text}").lines().map(line => copy line)
+  read_page("SEARCH {edition_name} {size} {position} {text}")
+}
+
+fn read_page(request: Str) -> ShownPage {
+  lines = coordinator(request).lines().map(line => copy line)
   ["OK", count, fingerprint, bound, next] = lines[0].words().list() else panic("got {lines[0]}")
   expect count.to_int() == lines.size - 1
   ShownPage { fingerprint, bound, position: next, matches: copy lines[1..] }
@@ -398,6 +402,9 @@ test "a search isn't disturbed by what others do at the same time" {
         () => { expect coordinator("PUBLISH").starts_with("OK here:") },
         () => {
           expect search("e", 9, "-", "aspirin warfarin").matches == example_matches
+        },
+        () => {
+          expect found("e", "asp* OR warfarin") == "2=1386294361, 3=1386294361, 1=430782916"
         },
       ),
     )
@@ -507,6 +514,99 @@ test "COUNT says how many articles satisfy an expression" {
   })
 }
 
+// All of the matches, as `article=score`. COUNT has to agree.
+fn found(edition_name: Str, text: Str) -> Text {
+  page = read_page("FIND {edition_name} 9 - {text}")
+  expect page.bound == "-" and page.position == "-"
+  expect coordinator("COUNT {edition_name} {text}") == "OK {page.fingerprint} {page.matches.size}"
+  page.matches.map(line => line.replace(" ", "=")).join(", ")
+}
+
+const review_answers: List<(Text, Text)> = [
+  (`IL-6`, "1=1472340216, 3=1281448568"),
+  (`"il 6"`, "1=1472340216, 3=1281448568"),
+  (`“IL 6”`, "1=1472340216, 3=1281448568"),
+  (`il AND 6`, "1=1472340216, 3=1281448568, 2=1203434788"),
+  (`"6 il"`, ""),
+  (`IL-6 OR shrank`, "2=2540686964, 1=1472340216, 3=1281448568"),
+  (`IL-6 NOT mice`, "1=1472340216"),
+  (`aspirin NOT randomized NOT "NOT"`, "4=736170108"),
+  (`aspirin NOT (randomised NOT "not")`, "5=736170108, 6=736170108"),
+  (`(IL-6 OR aspirin)NOT(mice OR randomized)`, "1=1472340216, 4=736170108, 6=736170108"),
+  (`tumour*`, "3=1340332968, 1=1093526829, 2=893807160"),
+  (`tumour* OR TUMOUR*`, "3=1340332968, 1=1093526829, 2=893807160"),
+  (`tumour OR tumour*`, "3=2292082008, 1=2187053658, 2=893807160"),
+  (`"randomi* controlled trial*"`, "4=2923223766, 5=2923223766"),
+  (`zebra*`, ""),
+  (nested(32), "1=736170108, 3=640724284, 2=601717394"),
+  (alternatives(1000), "1=736170108, 3=640724284, 2=601717394"),
+]
+
+fn expect_review_answers() {
+  for (text, matches) in review_answers { expect found("e", text) == matches }
+  expect search("e", 9, "-", "IL-6 NOT mice").matches
+    == ["3 2705389361", "6 1636058870", "1 1472340216", "2 1203434788"]
+}
+
+test "FIND ranks an expression's matches, and edits and a power failure don't change them" {
+  with_review(() => {
+    expect_review_answers()
+    position = read_page("FIND e 4 - aspirin OR tumour*").position
+
+    expect editor("DELETE 1\nPUT 2 IL-6 given for 2 weeks shrank tumours") == "OK 7\nOK 8"
+    expect editor("PUT 3 Tumour 6 IL in mice with tumours") == "OK 9"
+    expect coordinator("PUBLISH") == "OK a:9"
+    _ = edition("h a:9")
+    power_loss()
+    start([])
+
+    expect found("h", "IL-6").split(',').map(it => it.cut('=').0) == ["2"]
+    expect_review_answers()
+    expect read_page("FIND e 1 {position} aspirin OR tumour*").matches == ["5 736170108"]
+  })
+}
+
+test "a prefix is as rare as its commonest word in all of the edition's shards" {
+  with_review(() => {
+    in_f = "3=1160869685, 1=935886976, 2=745805559"
+    expect peer("north", "SUMMARY 1 10 40\ntumoural 6\ntumours 3\nEND") == "OK"
+    _ = edition("f a:6 north:1")
+    expect found("f", "tumour*") == in_f
+
+    expect peer("north", "SUMMARY 2 10 40\ntumoural 4\ntumours 3\nEND") == "OK"
+    _ = edition("g a:6 north:2")
+    expect found("g", "tumour*") == "3=1362581532, 1=1098505996, 2=875396174"
+    expect found("f", "tumour*") == in_f
+    expect_review_answers()
+  })
+}
+
+test "a position from FIND works only there, with the same fingerprint and expression" {
+  with_review(() => {
+    first = read_page("FIND e 4 - aspirin OR tumour*")
+    expect first.matches == ["3 1340332968", "1 1093526829", "2 893807160", "4 736170108"]
+    expect first.bound == "736170108" and first.fingerprint == review_fingerprint
+    second = read_page("FIND e 4 {first.position} \"Aspirin\"  OR TUMOUR*")
+    expect second.matches == ["5 736170108", "6 736170108"]
+    expect second.bound == "-" and second.position == "-"
+
+    expect peer("north", "SUMMARY 1 0 0\nEND") == "OK"
+    _ = edition("f a:6 north:1")
+    for request in [
+      "FIND e 4 {first.position} aspirin AND tumour*",
+      "FIND e 4 {first.position} aspirin OR tumour",
+      "FIND e 4 {first.position} tumour* OR aspirin",
+      "FIND e 4 {first.position} (aspirin) OR tumour*",
+      "FIND f 4 {first.position} aspirin OR tumour*",
+      "SEARCH e 4 {first.position} aspirin OR tumour*",
+      "SEARCH e 1 {read_page("FIND e 1 - aspirin").position} aspirin",
+      "FIND e 1 {search("e", 1, "-", "aspirin").position} aspirin",
+    ] {
+      expect coordinator(request) == "ERR wrong_position"
+    }
+  })
+}
+
 fn nested(depth: Size) -> Text { "{"(".repeat(depth)}il{")".repeat(depth)}" }
 
 fn alternatives(terms: Size) -> Text { List.filled(terms, "il").join(" OR ") }
@@ -531,7 +631,7 @@ test "a bad expression is refused, and leaves the connection open" {
       "\u{a0}",
     ]
 
-    (request, paging) = ("COUNT", "")
+    (request, paging) = each(("COUNT", ""), ("FIND", " 9 -"), ("FIND", " 9 1:1:wrong"))
     expect send("cora", "AUTH coordinator {token_of("cora")}") == "OK cora"
     for text in texts + [nested(33), alternatives(1001)] {
       expect send("cora", "{request} e{paging} {text}") == "ERR bad_query"

@@ -22,11 +22,12 @@ pub type Request =
   | editions
   | drop(edition: Name)
   | search(Query)
+  | find(Query)
   | count(edition: Name, expression: Text)
 
 pub fn parse(line: [u8]) -> Request? {
   // A search goes on from the position in its line, and starts again only if that's `-`.
-  claim if result is some(:search(query)) {
+  claim if result is some(:search(query) | :find(query)) {
     line.word_list().get(3) is some(field)
       and if query.position is some(position) {
         parse_position(field) == position
@@ -55,14 +56,20 @@ pub fn parse(line: [u8]) -> Request? {
     ["EDITION", name, ..] => :edition(try Name.of(name), try parse_sources(fields[2..]))
     ["EDITIONS"] => :editions
     ["DROP", name] => :drop(try Name.of(name))
-    ["SEARCH", edition, size, position, _, ..] => :search(Query {
-      edition: try Name.of(edition),
-      size: try PageSize.of(try size.parse_digits(10)),
-      position: if position == "-" { none } else { some(try parse_position(position)) },
-      text: fields[4..].join(" "),
-    })
+    ["SEARCH", ..] => :search(try parse_query(fields))
+    ["FIND", ..] => :find(try parse_query(fields))
     ["COUNT", edition, _, ..] => :count(try Name.of(edition), fields[2..].join(" "))
     else => none
+  }
+}
+
+fn parse_query(fields: [Str]) -> Query? {
+  [_, edition, size, position, _, ..] = fields else return none
+  Query {
+    edition: try Name.of(edition),
+    size: try PageSize.of(try size.parse_digits(10)),
+    position: if position == "-" { none } else { some(try parse_position(position)) },
+    text: fields[4..].join(" "),
   }
 }
 
@@ -184,6 +191,8 @@ test parse {
   "SEARCH e 0 - a"            => none
   "SEARCH e 1001 - a"         => none
   "SEARCH e 1 7:5 a"          => none
+  "FIND e 1 - (a"             => :find(Query { edition: "e", size: 1, position: none, text: "(a" })
+  "FIND e 1001 - a"           => none
   "COUNT e (a  b"             => :count("e", "(a b")
   "COUNT e "                  => none
   "put 7 text"                => none

@@ -124,7 +124,7 @@ fn add_word(edit scores: Map<ArticleId, Size>, scorer: Scorer, postings: [Postin
 }
 
 // This shard's summary counts just as a peer's does.
-fn overall_statistics(summaries: [Frozen<Summary>], word: Str) -> WordStatistics {
+pub fn overall_statistics(summaries: [Frozen<Summary>], word: Str) -> WordStatistics {
   claim result.articles == summaries.sum(summary => summary.articles)
   claim result.total_length == summaries.sum(summary => summary.total_length)
   claim if every summary in summaries { summary.is_well_formed() } {

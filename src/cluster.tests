@@ -37,6 +37,7 @@ fn Shard.ask(self, role: Str, request: Str) -> List<Text> {
 data Reader {
   shard: Shard,
   edition: Int,
+  request: Text = "SEARCH",
   text: Text,
   matches: List<(Int, Int)> = [],
   position: Text? = "-",
@@ -45,7 +46,7 @@ data Reader {
 
 fn Reader.read_page(edit self, size: Int) {
   position = @position else return
-  reply = @shard.ask("coordinator", "SEARCH e{@edition} {size} {position} {@text}")
+  reply = @shard.ask("coordinator", "{@request} e{@edition} {size} {position} {@text}")
   for at, line in reply[1..] {
     [article, score] = line.words().list() else panic("not a match")
     if at == 0 and position != "-" { expect score == @bound }
@@ -65,6 +66,13 @@ fn Reader.read_rest(take self, page_size: Int) -> List<(Int, Int)> {
 
 fn Shard.read_all(self, edition: Int, page_size: Int, text: Str) -> List<(Int, Int)> {
   Reader { shard: self, edition, text }.read_rest(page_size)
+}
+
+// COUNT has to agree.
+fn Shard.find_all(self, edition: Int, page_size: Int, text: Str) -> List<(Int, Int)> {
+  matches = Reader { shard: self, edition, request: "FIND", text }.read_rest(page_size)
+  expect @ask("coordinator", "COUNT e{edition} {text}")[0].ends_with(" {matches.size}")
+  matches
 }
 
 // ## The model
@@ -150,6 +158,113 @@ fn check_edition(edition: Int, library: Library, query: Query, ending: Ending) {
 
   divided = Shard.north.read_all(edition, 1, text) + Shard.south.read_all(edition, 2, text)
   expect divided.sorted_by(((score, article)) => (-score, article)) == whole
+
+  alternatives = query.map(word => word.spelling(false)).join(" OR ")
+  expect Shard.whole.find_all(edition, 1000, alternatives) == whole
+}
+
+// ## The model of strategies
+
+// A word in its plain spelling, or the start of one.
+data Part { letters: Text, has_star: Bool }
+
+type Strategy = term(List<Part>) | group(operator: Text, List<Strategy>)
+
+fn Word.letters(self) -> Text { @spelling(true).lower_ascii() }
+
+fn Part.fits(self, word: Word) -> Bool {
+  word.letters() == @letters or (@has_star and word.letters().starts_with(@letters))
+}
+
+fn Strategy.written(self) -> Text {
+  match self {
+    :term(parts) => {
+      written = parts.map(part => part.letters.upper_ascii() + "*".repeat(Int(part.has_star)))
+      has_inner_star = parts[..parts.size - 1].any(part => part.has_star)
+      if has_inner_star { "\"{written.join(" ")}\"" } else { written.join("-") }
+    }
+    :group(operator, operands) => "({operands.map(it => it.written()).join(" {operator} ")})"
+  }
+}
+
+fn Strategy.accepts(self, words: [Word]) -> Bool {
+  match self {
+    :term(parts) => {
+      for start in 0..words.size - parts.size + 1 {
+        if not List.filled_by(parts.size, at => parts[at].fits(words[start + at])).has(false) {
+          return true
+        }
+      }
+
+      false
+    }
+    :group(operator, operands) => {
+      accepting = operands.count(operand => operand.accepts(words))
+      match operator {
+        "AND" => accepting == operands.size
+        "OR" => accepting > 0
+        else => accepting == 1 and operands[0].accepts(words)
+      }
+    }
+  }
+}
+
+fn Strategy.scored_parts(self) -> List<Part> {
+  match self {
+    :term(parts) => parts
+    :group("NOT", operands) => operands[0].scored_parts()
+    :group(_, operands) => operands.flat_map(operand => operand.scored_parts())
+  }
+}
+
+fn Part.model_rarity(self, library: Library) -> F64 {
+  var counts = Map<Word, Int>()
+  for _, words in library {
+    for word in Set.of(words.filter(it => @fits(it))) { counts.increment(word) }
+  }
+
+  ((F64(library.size) + 1.0) / (F64(counts.values().max() else 0) + 0.5)).ln()
+}
+
+// Its terms are taken from the articles run together, so that phrases often match or just miss.
+fn draw_strategy(edit rng: random.Rng, library: Library, depth: Int) -> Strategy {
+  if depth > 0 and rng.below(4) > 0 {
+    operator = ["AND", "OR", "NOT"][rng.below(3)]
+    size = 2 + rng.below(2)
+    return :group(operator, List.filled_by(size, _ => draw_strategy(edit rng, library, depth - 1)))
+  }
+
+  source = library.values().flat_map(words => words) + usual_query
+  phrase = source[rng.below(source.size)..].first_items(1 + rng.below(1 + rng.below(3)))
+  :term(phrase.map(word => {
+    letters = word.letters()
+    has_star = rng.below(2) == 0
+    size = if has_star and letters.is_ascii() { 1 + rng.below(letters.size) } else { letters.size }
+    Part { letters: letters[..size], has_star }
+  }))
+}
+
+fn check_strategy(edition: Int, library: Library, strategy: Strategy) {
+  text = strategy.written()
+  whole = Shard.whole.find_all(edition, 1000, text)
+  matching = library.filter((_, words) => strategy.accepts(words)).keys()
+  expect whole.map(found => found.1).sorted() == matching.map(article => Int(article)).sorted()
+
+  rarities = Map.of(strategy.scored_parts(), part => (part, part.model_rarity(library)))
+  average_length = F64(library.values().sum(words => words.size)) / F64(library.size)
+  for (score, article) in whole {
+    words = library.get(article) else panic("it matched")
+    var expected = 0.0
+    for part, rarity in rarities {
+      times = F64(words.count(word => part.fits(word)))
+      expected += rarity * times * 2.2 / (times + 0.3 + 0.9 * F64(words.size) / average_length)
+    }
+
+    expect (F64(score) / 1e9 - expected).abs() < 4e-9 * F64(rarities.size)
+  }
+
+  divided = Shard.north.find_all(edition, 3, text) + Shard.south.find_all(edition, 2, text)
+  expect divided.sorted_by(((score, article)) => (-score, article)) == whole
 }
 
 // ## The comparison
@@ -165,6 +280,7 @@ data Round {
   kills: Shard?,
   query: Query = [:bleeding],
   query_ending: Ending = :space,
+  strategy_seed: u32 = 0,
 }
 
 type Rounds = List<Round> where it.size <= 4
@@ -218,8 +334,11 @@ fn play(rounds: Rounds) {
 
       make_edition(number)
       editions.push((number, library))
+      var rng = random.new(Int(round.strategy_seed) + number)
+      strategy = draw_strategy(edit rng, library, depth: 1)
       for shard in Shard.all {
         readers.push(Reader { shard, edition: number, text: text_of(round.query, :space) })
+        readers.push(Reader { shard, edition: number, request: "FIND", text: strategy.written() })
       }
 
       if round.drops_oldest {
@@ -238,6 +357,10 @@ fn play(rounds: Rounds) {
         for query in [usual_query, round.query] {
           check_edition(edition, as_it_was, query, round.query_ending)
         }
+
+        for depth in 0..4 {
+          check_strategy(edition, as_it_was, draw_strategy(edit rng, as_it_was, depth))
+        }
       }
 
       // These read one match a round, so edits, sweeps and crashes come between their pages.
@@ -245,7 +368,8 @@ fn play(rounds: Rounds) {
     }
 
     for reader in readers {
-      expect reader.read_rest(3) == reader.shard.read_all(reader.edition, 1000, reader.text)
+      restarted = Reader { ..reader, matches: [], position: "-" }
+      expect reader.read_rest(3) == restarted.read_rest(1000)
     }
   })
 }

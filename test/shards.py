@@ -59,10 +59,10 @@ class Client:
         count, *fields = self.ok(request)
         return fields, [self.replies.readline().split() for _ in range(int(count))]
 
-    def read_all(self, edition, query):
+    def read_all(self, edition, query, request="SEARCH"):
         matches, position = [], "-"
         while True:
-            (_, _, position), page = self.listing(f"SEARCH {edition} 1000 {position} {query}")
+            (_, _, position), page = self.listing(f"{request} {edition} 1000 {position} {query}")
             matches += [(-int(score), int(article)) for article, score in page]
             if position == "-":
                 return matches

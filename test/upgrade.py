@@ -39,6 +39,9 @@ ANSWERS = {
     },
 }
 
+# And for the expression `Senior-Løk*`.
+FOUND = {"e": [(1, 1958759260)], "g": [(2, 1958759260)], "h": [(1, 1472340216), (2, 1472340216)]}
+
 
 def check_answers(editions):
     coordinator = Client("north", "coordinator")
@@ -46,6 +49,10 @@ def check_answers(editions):
         for query, matches in ANSWERS[edition].items():
             found = [(article, -score) for score, article in coordinator.read_all(edition, query)]
             assert found == matches, (edition, query, found)
+
+        found = coordinator.read_all(edition, "Senior-Løk*", "FIND")
+        assert [(article, -score) for score, article in found] == FOUND[edition], (edition, found)
+        assert coordinator.ok(f"COUNT {edition} Senior-Løk*")[1] == f"{len(found)}"
 
     assert coordinator.ok("EDITION e a:4") == [FINGERPRINT]
     assert coordinator.listing("SEARCH e 1 - 10⁶")[0] == [FINGERPRINT, "633354931", POSITION]

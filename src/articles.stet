@@ -180,6 +180,8 @@ pub fn Articles.entry_count(self, pattern: Pattern) -> Size {
 // Returns every article that had a word for any of the patterns at that revision. If it's quicker
 // to read all of the articles than those words' index entries, it returns them all.
 pub fn Articles.candidates(self, patterns: Set<Pattern>, revision: Revision) -> Set<ArticleId> {
+  tested claim if @is_valid() { @are_candidates(result, patterns, revision) }
+
   if patterns.keys().sum(pattern => @entry_count(pattern)) > entries_per_read * @versions.size() {
     return Set.of(@versions.all().map(row => row.key().0))
   }
@@ -202,9 +204,19 @@ pub fn Articles.candidates(self, patterns: Set<Pattern>, revision: Revision) -> 
 
 // Returns the article's words, with a space between them, or none if that revision didn't have it.
 pub fn Articles.text_at(self, article: ArticleId, revision: Revision) -> Text? {
+  claim if @is_valid() { result == @words_at(article, revision) }
+
   var newest_first = @versions.all().under(article).through((article, revision)).reversed()
   newest = try newest_first.next()
   version = newest.value()
+  prove newest.key().0 == article
+    and newest.key().1 <= revision
+    and @versions.row(newest.key()) == version
+  prove every added: Revision {
+    if added <= revision and @versions.row((article, added)) is not none { added <= newest.key().1 }
+  }
+
+  prove @sees(article, newest.key().1, revision) == (revision < version.until)
   if revision < version.until { version.words } else { none }
 }
 
@@ -377,6 +389,31 @@ pub spec fn Articles.is_indexed(self) -> Bool {
   every word: Text {
     every revision: Revision {
       if @postings(word, revision) returns found { @are_postings(found, word, revision) }
+    }
+  }
+}
+
+spec fn Articles.are_candidates(
+  self,
+  found: Set<ArticleId>,
+  patterns: Set<Pattern>,
+  revision: Int,
+) -> Bool {
+  every article: ArticleId {
+    if @words_at(article, revision) is some(text)
+        and any pattern in patterns { pattern.is_among(text.bytes.word_list()) } {
+      found.has(article)
+    }
+  }
+}
+
+// What's tested of `candidates`. The proofs about expressions take it as their condition.
+pub spec fn Articles.misses_no_candidate(self) -> Bool {
+  every patterns: Set<Pattern> {
+    every revision: Revision {
+      if @candidates(patterns, revision) returns found {
+        @are_candidates(found, patterns, revision)
+      }
     }
   }
 }

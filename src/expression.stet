@@ -4,6 +4,8 @@
 pub data Pattern { word: Text, is_prefix: Bool }
 
 pub fn Pattern.stands_for(self, word: Str) -> Bool {
+  claim result == @fits(word)
+
   if @is_prefix { word.starts_with(@word) } else { word == @word }
 }
 
@@ -20,6 +22,8 @@ pub table Operator | keyword: Str {
 pub type Expression = term(Term) | group(Operator, operands: List<Expression>)
 
 pub fn Expression.patterns(self) -> Set<Pattern> {
+  claim every pattern: Pattern { result.has(pattern) == @mentions(pattern) }
+
   match self {
     :term(term) => Set.of(term)
     :group(_, operands) => {
@@ -54,4 +58,38 @@ pub fn Expression.canonical_text(self) -> Text {
 
 fn Pattern.canonical_text(self) -> Text {
   if @is_prefix { "{@word}*" } else { @word }
+}
+
+// ## What an expression means
+
+pub spec fn Pattern.fits(self, word: [u8]) -> Bool {
+  word == @word.bytes or (@is_prefix and @word.bytes.is_prefix_of(word))
+}
+
+pub spec fn Pattern.is_among(self, words: [[u8]]) -> Bool {
+  any word in words { @fits(word) }
+}
+
+pub spec fn is_term_at(term: [Pattern], words: [[u8]], start: Int) -> Bool {
+  0 <= start <= words.size - term.size
+    and every offset in 0..term.size { term[offset].fits(words[start + offset]) }
+}
+
+// Whether an article with these words is a match.
+pub spec fn Expression.holds_for(self, words: [[u8]]) -> Bool {
+  match self {
+    :term(term) => any start in 0..words.size { is_term_at(term, words, start) }
+    :group(:all_of, operands) => every operand in operands { operand.holds_for(words) }
+    :group(:any_of, operands) => any operand in operands { operand.holds_for(words) }
+    :group(:first_only, operands) => operands.size > 0
+      and operands[0].holds_for(words)
+      and every at in 1..operands.size { not operands[at].holds_for(words) }
+  }
+}
+
+pub spec fn Expression.mentions(self, pattern: Pattern) -> Bool {
+  match self {
+    :term(term) => term.has(pattern)
+    :group(_, operands) => any operand in operands { operand.mentions(pattern) }
+  }
 }

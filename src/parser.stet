@@ -18,6 +18,8 @@ pub fn parse(text: Str, splitting: Splitting) -> Expression {
 
 // `nesting` is the number of parentheses that are open.
 fn Parser.read_group(edit self, nesting: Size) -> Expression {
+  decreases max_nesting - nesting
+
   closing: Token = if nesting == 0 { :end } else { :close }
   var operands = List<Expression>(), operator: Operator? = none
   loop {

@@ -179,11 +179,11 @@ spec fn score_of(
 }
 
 // The revision that the edition has from this shard.
-spec fn own_revision(state: State, edition: Edition) -> Revision? {
+pub spec fn own_revision(state: State, edition: Edition) -> Revision? {
   edition.sources.first_where(source => state.has_name(source.shard))?.number
 }
 
-spec fn text_in(state: State, edition: Edition, article: ArticleId) -> Text? {
+pub spec fn text_in(state: State, edition: Edition, article: ArticleId) -> Text? {
   state.articles.words_at(article, try own_revision(state, edition))
 }
 

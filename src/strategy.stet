@@ -7,7 +7,7 @@ import ./paging
 import ./parser
 import ./refusal { Refusal }
 import ./scoring { Scorer, WordStatistics }
-import ./search { Answer, Query }
+import ./search { Answer, Query, text_in }
 import ./state { State }
 import ./statistics { Edition, Name }
 import ./summary { Summary, commonest_count, digest_of }
@@ -26,9 +26,22 @@ pub fn find(state: State, query: Query) -> Answer {
 }
 
 pub fn count(state: State, name: Name, text: Str) -> Count {
+  // It's refused only if there's no such edition, or the text isn't an expression.
+  claim if state.statistics.edition(name) is some(edition) {
+    if parser.parse(text, edition.splitting) returns expression {
+      succeeds
+        and result.fingerprint == edition.fingerprint
+        and (not can_match(state) or is_count(result.matches, state, edition, expression))
+    } else {
+      fails
+    }
+  } else {
+    fails :no_edition
+  }
+
   edition = state.statistics.edition(name) else fail Refusal.no_edition
   expression = parser.parse(text, edition.splitting)
-  matches = count_matches(state.articles, state.revision_in(edition), expression)
+  matches = count_matches(state, edition, expression)
   Count { fingerprint: edition.fingerprint, matches }
 }
 
@@ -39,34 +52,76 @@ fn tag_for(edition: Edition, expression: Expression) -> Text {
 
 // ## Matches
 
-fn count_matches(articles: Articles, revision: Revision, expression: Expression) -> Size {
+fn count_matches(state: State, edition: Edition, expression: Expression) -> Size {
+  claim if can_match(state) { is_count(result, state, edition, expression) }
+
+  revision = state.revision_in(edition)
   scanner = Scanner(expression.patterns())
-  articles.candidates(leads(articles, expression), revision).count(article => {
-    articles.text_at(article, revision) is some(text) and scanner.scan(text).satisfies(expression)
-  })
+  var matches = List<ArticleId>()
+  proposed = candidates(state, edition, expression)
+  for article in proposed {
+    invariant matches.all_distinct(it => it)
+    invariant every it in matches { not _rest.has(it) }
+    invariant if can_match(state) {
+      every it: ArticleId {
+        matches.has(it) == (is_match(state, edition, expression, it) and not _rest.has(it))
+      }
+    }
+
+    text = state.articles.text_at(article, revision) else continue
+    if scanner.scan(text).satisfies(expression) { matches.push(article) }
+  }
+
+  matches.size
+}
+
+fn candidates(state: State, edition: Edition, expression: Expression) -> Set<ArticleId> {
+  claim if can_match(state) {
+    every article: ArticleId {
+      if is_match(state, edition, expression, article) { result.has(article) }
+    }
+  }
+
+  state.articles.candidates(leads(state.articles, expression), state.revision_in(edition))
 }
 
 // Every match has a word for one of these patterns. Where there's a choice, they're the ones with
 // the fewest entries in the index.
 fn leads(articles: Articles, expression: Expression) -> Set<Pattern> {
+  claim are_leads(result, expression)
+
   match expression {
     :term(term) => {
       rarest =
         term.min_by(pattern => articles.entry_count(pattern)) else panic("a term isn't empty")
-      Set.of([rarest])
+      patterns = Set.of([rarest])
+      proof term_leads(patterns, term, rarest)
+      patterns
     }
     :group(:all_of, operands) => {
       choices = operands.map(operand => leads(articles, operand))
+      prove every at in 0..operands.size { are_leads(choices[at], operands[at]) }
+      prove every at in 0..operands.size { are_leads(choices[at], expression) }
       choices.min_by(choice => choice.keys().sum(pattern => articles.entry_count(pattern)))
         else panic("a group isn't empty")
     }
     :group(:any_of, operands) => {
       var patterns = Set<Pattern>()
-      for operand in operands { patterns.add_all(leads(articles, operand)) }
+      for at, operand in operands {
+        invariant every earlier in operands[..at] { are_leads(patterns, earlier) }
+
+        patterns.add_all(leads(articles, operand))
+      }
+
       patterns
     }
     :group(:first_only, operands) => leads(articles, operands[0])
   }
+}
+
+proof fn term_leads(patterns: Set<Pattern>, term: expression.Term, one: Pattern) {
+  require term.has(one), patterns.has(one)
+  claim are_leads(patterns, :term(term))
 }
 
 // ## Scores
@@ -76,7 +131,8 @@ fn score_matches(state: State, edition: Edition, expression: Expression) -> Map<
   scanner = Scanner(expression.patterns())
   scorers = scorers_for(state, edition, expression.scored_patterns())
   var scores = Map<ArticleId, Size>()
-  for article in state.articles.candidates(leads(state.articles, expression), revision) {
+  proposed = candidates(state, edition, expression)
+  for article in proposed {
     text = state.articles.text_at(article, revision) else continue
     scan = scanner.scan(text)
     if scan.satisfies(expression) { scores[article] = total_score(scorers, scan) }
@@ -110,4 +166,46 @@ fn total_score(scorers: Map<Pattern, Scorer>, scan: Scan) -> Size {
   }
 
   total
+}
+
+// ## What the claims mean
+
+spec fn are_leads(patterns: Set<Pattern>, expression: Expression) -> Bool {
+  every text: Text {
+    words = text.bytes.word_list()
+    if expression.holds_for(words) {
+      any pattern in patterns { pattern.is_among(words) }
+    }
+  }
+}
+
+spec fn is_match(
+  state: State,
+  edition: Edition,
+  expression: Expression,
+  article: ArticleId,
+) -> Bool {
+  text_in(state, edition, article) is some(text) and expression.holds_for(text.bytes.word_list())
+}
+
+spec fn are_matches(
+  listed: [ArticleId],
+  state: State,
+  edition: Edition,
+  expression: Expression,
+) -> Bool {
+  listed.all_distinct(article => article) and every article: ArticleId {
+    listed.has(article) == is_match(state, edition, expression, article)
+  }
+}
+
+spec fn is_count(number: Int, state: State, edition: Edition, expression: Expression) -> Bool {
+  any listed: List<ArticleId> {
+    are_matches(listed, state, edition, expression) and listed.size == number
+  }
+}
+
+// Every change is proved to keep the first of these. The second is only tested.
+spec fn can_match(state: State) -> Bool {
+  state.is_valid() and state.articles.misses_no_candidate()
 }

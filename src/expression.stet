@@ -36,12 +36,21 @@ pub fn Expression.patterns(self) -> Set<Pattern> {
 
 // Those of the terms that aren't within the right side of any NOT.
 pub fn Expression.scored_patterns(self) -> Set<Pattern> {
+  claim every pattern: Pattern { result.has(pattern) == @wanted().has(pattern) }
+
   match self {
     :term(term) => Set.of(term)
     :group(:first_only, operands) => operands[0].scored_patterns()
     :group(:all_of | :any_of, operands) => {
       var patterns = Set<Pattern>()
-      for operand in operands { patterns.add_all(operand.scored_patterns()) }
+      for at, operand in operands {
+        invariant every pattern: Pattern {
+          patterns.has(pattern) == operands[..at].flat_map(it => it.wanted()).has(pattern)
+        }
+
+        patterns.add_all(operand.scored_patterns())
+      }
+
       patterns
     }
   }
@@ -91,5 +100,16 @@ pub spec fn Expression.mentions(self, pattern: Pattern) -> Bool {
   match self {
     :term(term) => term.has(pattern)
     :group(_, operands) => any operand in operands { operand.mentions(pattern) }
+  }
+}
+
+// The patterns that count toward a score, as often as they're written.
+pub spec fn Expression.wanted(self) -> [Pattern] {
+  claim every pattern in result { @mentions(pattern) }
+
+  match self {
+    :term(term) => term
+    :group(:all_of | :any_of, operands) => operands.flat_map(operand => operand.wanted())
+    :group(:first_only, operands) => if operands.size > 0 { operands[0].wanted() } else { [] }
   }
 }

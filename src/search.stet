@@ -140,10 +140,10 @@ pub fn overall_statistics(summaries: [Frozen<Summary>], word: Str) -> WordStatis
 
 // ## What an article's score is
 
-spec data Totals { articles: Int, total_length: Int, with_word: Int }
+pub spec data Totals { articles: Int, total_length: Int, with_word: Int }
 
 // Each of these summaries counts once, and no other counts at all.
-spec fn totals(statistics: Statistics, sources: [Source], word: [u8]) -> Totals {
+pub spec fn totals(statistics: Statistics, sources: [Source], word: [u8]) -> Totals {
   Totals {
     articles: sources.sum(source => statistics.held(source)?.articles else 0),
     total_length: sources.sum(source => statistics.held(source)?.total_length else 0),

@@ -1,20 +1,44 @@
 // Runs an expression against an edition. The index only proposes articles. Each is then read once
 // and judged by its own words, so even the largest expression takes one pass over the articles.
 import ./articles { ArticleId, Articles, Revision }
-import ./expression { Expression, Pattern }
+import ./expression { Expression, Pattern, Term }
 import ./matching { Scan, Scanner }
-import ./paging
+import ./paging { Match, Page, is_ahead, is_past, is_ranking }
 import ./parser
 import ./refusal { Refusal }
-import ./scoring { Scorer, WordStatistics }
-import ./search { Answer, Query, text_in }
+import ./scoring { Scorer, WordStatistics, bm25, rarity_of }
+import ./search { Answer, Query, Totals, text_in, totals }
 import ./state { State }
-import ./statistics { Edition, Name }
-import ./summary { Summary, commonest_count, digest_of }
+import ./statistics { Edition, Name, Source, Statistics }
+import ./summary { Summary, commonest_count, commonest_of, digest_of, finds_commonest, is_digest }
+
+part proofs/pattern_scores
 
 pub data Count { fingerprint: Text, matches: Size }
 
 pub fn find(state: State, query: Query) -> Answer {
+  // It's refused only if there's no such edition, the text isn't an expression, or the position has
+  // another tag. The page has the best matches after the position, with their true scores.
+  claim if state.statistics.edition(query.edition) is some(edition) {
+    if parser.parse(query.text, edition.splitting) returns expression {
+      tag = tag_for(edition, expression)
+      if query.position is some(position) and position.tag != tag {
+        fails :wrong_position
+      } else {
+        succeeds
+          and result.fingerprint == edition.fingerprint
+          and result.tag == tag
+          and is_digest(tag)
+          and (not can_score(state)
+            or is_page(result.page, state, edition, expression, query.position?.after, query.size))
+      }
+    } else {
+      fails
+    }
+  } else {
+    fails :no_edition
+  }
+
   edition = state.statistics.edition(query.edition) else fail Refusal.no_edition
   expression = parser.parse(query.text, edition.splitting)
   tag = tag_for(edition, expression)
@@ -119,22 +143,38 @@ fn leads(articles: Articles, expression: Expression) -> Set<Pattern> {
   }
 }
 
-proof fn term_leads(patterns: Set<Pattern>, term: expression.Term, one: Pattern) {
-  require term.has(one), patterns.has(one)
-  claim are_leads(patterns, :term(term))
-}
-
 // ## Scores
 
 fn score_matches(state: State, edition: Edition, expression: Expression) -> Map<ArticleId, Size> {
+  spec is_sound = can_score(state) and state.statistics.backs(edition)
+  claim if is_sound {
+    every article: ArticleId {
+      result.get(article) == score_in(state, edition, expression, article)
+    }
+  }
+
   revision = state.revision_in(edition)
   scanner = Scanner(expression.patterns())
   scorers = scorers_for(state, edition, expression.scored_patterns())
   var scores = Map<ArticleId, Size>()
   proposed = candidates(state, edition, expression)
   for article in proposed {
+    invariant if is_sound {
+      every it: ArticleId {
+        scores.get(it)
+          == if _rest.has(it) { none } else { score_in(state, edition, expression, it) }
+      }
+    }
+
     text = state.articles.text_at(article, revision) else continue
     scan = scanner.scan(text)
+    prove if is_sound {
+      sum_of_gains(scorers, scan)
+        == sum_of_scores(state.statistics, edition.sources, expression, scan.words)
+    } by {
+      gains_add_up(state.statistics, edition.sources, expression, scorers, scan)
+    }
+
     if scan.satisfies(expression) { scores[article] = total_score(scorers, scan) }
   }
 
@@ -142,9 +182,21 @@ fn score_matches(state: State, edition: Edition, expression: Expression) -> Map<
 }
 
 fn scorers_for(state: State, edition: Edition, patterns: Set<Pattern>) -> Map<Pattern, Scorer> {
+  spec is_sound = state.statistics.backs(edition) and finds_commonest()
+  claim every pattern: Pattern { result.has(pattern) == patterns.has(pattern) }
+  claim if is_sound { are_scorers(result, state.statistics, edition.sources) }
+
   summaries = edition.sources.map(source => state.statistics.summary(source))
   var scorers = Map<Pattern, Scorer>()
+  prove if is_sound {
+    summaries.map(summary => summary.listing.bytes)
+      == listings_of(state.statistics, edition.sources)
+  }
+
   for pattern in patterns {
+    invariant if is_sound { are_scorers(scorers, state.statistics, edition.sources) }
+
+    proof search.adds_up(state.statistics, edition.sources, summaries, pattern.word)
     scorers[pattern] = Scorer(pattern_statistics(summaries, pattern))
   }
 
@@ -160,6 +212,8 @@ fn pattern_statistics(summaries: [Frozen<Summary>], pattern: Pattern) -> WordSta
 
 // A pattern adds to the score whether or not its own term matched.
 fn total_score(scorers: Map<Pattern, Scorer>, scan: Scan) -> Size {
+  claim result == sum_of_gains(scorers, scan)
+
   var total: Size = 0
   for pattern, places in scan.places {
     if scorers.get(pattern) is some(scorer) { total += scorer.score(places.size, scan.words.size) }
@@ -205,7 +259,97 @@ spec fn is_count(number: Int, state: State, edition: Edition, expression: Expres
   }
 }
 
+spec fn listings_of(statistics: Statistics, sources: [Source]) -> [[u8]] {
+  sources.map(source => statistics.held(source)?.listing.bytes else [])
+}
+
+spec fn pattern_totals(statistics: Statistics, sources: [Source], pattern: Pattern) -> Totals {
+  opaque
+
+  of_word = totals(statistics, sources, pattern.word)
+  if not pattern.is_prefix { return of_word }
+  Totals { ..of_word, with_word: commonest_of(listings_of(statistics, sources), pattern.word) }
+}
+
+spec fn pattern_score(overall: Totals, words: [[u8]], pattern: Pattern) -> Int {
+  times = words.count(word => pattern.fits(word))
+  rarity = rarity_of(overall.articles, overall.with_word)
+  if times == 0 {
+    0
+  } else {
+    bm25(rarity, overall.articles, overall.total_length, times, words.size)
+  }
+}
+
+spec fn without_repeats(patterns: [Pattern]) -> [Pattern] {
+  claim every pattern: Pattern { result.has(pattern) == patterns.has(pattern) }
+  claim result.all_distinct(pattern => pattern)
+
+  last = patterns.last() else return []
+  earlier = without_repeats(patterns[..patterns.size - 1])
+  if earlier.has(last) { earlier } else { earlier + [last] }
+}
+
+spec fn sum_of_scores(
+  statistics: Statistics,
+  sources: [Source],
+  expression: Expression,
+  words: [[u8]],
+) -> Int {
+  opaque
+
+  without_repeats(expression.wanted())
+    .sum(pattern => pattern_score(pattern_totals(statistics, sources, pattern), words, pattern))
+}
+
+// It's none unless the article is a match.
+spec fn score_in(
+  state: State,
+  edition: Edition,
+  expression: Expression,
+  article: ArticleId,
+) -> Int? {
+  words = (try text_in(state, edition, article)).bytes.word_list()
+  if not expression.holds_for(words) { return none }
+  sum_of_scores(state.statistics, edition.sources, expression, words)
+}
+
 // Every change is proved to keep the first of these. The second is only tested.
 spec fn can_match(state: State) -> Bool {
   state.is_valid() and state.articles.misses_no_candidate()
+}
+
+spec fn can_score(state: State) -> Bool { can_match(state) and finds_commonest() }
+
+// What `paging.page_of` claims, with the edition's scores in place of given ones.
+spec fn is_page(
+  page: Page,
+  state: State,
+  edition: Edition,
+  expression: Expression,
+  position: Match?,
+  size: Int,
+) -> Bool {
+  is_ranking(page.matches)
+    and page.matches.size <= size
+    and (every shown in page.matches {
+      score_in(state, edition, expression, shown.article) == shown.score
+        and is_past(position, shown)
+    })
+    and (every other: Match {
+      is_match = score_in(state, edition, expression, other.article) == other.score
+      if is_match and is_past(position, other) and not page.matches.has(other) {
+        page.rest is some(rest) and is_ahead(rest.position, other) and other.score <= rest.bound
+      }
+    })
+    and if page.rest is some(rest) {
+      page.matches.size == size
+        and page.matches.last() == rest.position
+        and any article: ArticleId {
+          score_in(state, edition, expression, article) == rest.bound
+            and is_ahead(rest.position, Match { article, score: rest.bound })
+        }
+    } else {
+      true
+    }
 }

@@ -93,6 +93,8 @@ data Cursor { word: Str, count: ArticleCount, rest: Str }
 // Adds up each word's counts over the summaries, and returns the highest total of any that begins
 // with the prefix, or 0. There may be millions, so it merges the listings and keeps no table.
 pub fn commonest_count(summaries: [Frozen<Summary>], prefix: Str) -> Size {
+  tested claim is_commonest(result, summaries, prefix)
+
   starts = summaries.filter_map(summary => cursor_at(summary.lines_from(prefix), prefix))
   var cursors = Heap.of(starts, (a, b) => a.word < b.word)
   var word: Str = "", total: Size = 0, highest: Size = 0
@@ -235,6 +237,36 @@ pub spec fn listed_count(listing: [u8], word: [u8]) -> Int {
 
   found = range_list(0, listing.size).find_where(at => is_line_of(listing, at, word))
   if found is some(at) { count_at(listing, at) } else { 0 }
+}
+
+// The highest total, over these listings, of any word that begins with the prefix.
+pub spec fn commonest_of(listings: [[u8]], prefix: [u8]) -> Int {
+  opaque
+
+  listed = listings.flat_map(listing => listing.parts('\n')).map(line => line.cut(' ').0)
+  totals = listed
+    .filter(word => prefix.is_prefix_of(word))
+    .map(word => listings.sum(listing => listed_count(listing, word)))
+  highest_of(totals)
+}
+
+spec fn highest_of(counts: [Int]) -> Int {
+  last = counts.last() else return 0
+  max(highest_of(counts[..counts.size - 1]), last)
+}
+
+spec fn is_commonest(count: Int, summaries: [Frozen<Summary>], prefix: [u8]) -> Bool {
+  not summaries.all(summary => summary.is_well_formed())
+    or count == commonest_of(summaries.map(summary => summary.listing.bytes), prefix)
+}
+
+// What's tested of `commonest_count`. The proofs about FIND's scores take it as their condition.
+pub spec fn finds_commonest() -> Bool {
+  every summaries: List<Frozen<Summary>> {
+    every prefix: Text {
+      if commonest_count(summaries, prefix) returns count { is_commonest(count, summaries, prefix) }
+    }
+  }
 }
 
 // Whole lines, in order of their words, with counts that so many articles could have.

@@ -1,7 +1,7 @@
 // Lemmas for the claim that `score_articles` gives each article its score.
 part of search
 
-proof fn adds_up(
+pub proof fn adds_up(
   statistics: Statistics,
   sources: [Source],
   summaries: [Frozen<Summary>],

@@ -151,7 +151,7 @@ pub spec fn totals(statistics: Statistics, sources: [Source], word: [u8]) -> Tot
   }
 }
 
-spec fn word_score(overall: Totals, text: [u8], word: [u8]) -> Int {
+pub spec fn word_score(overall: Totals, text: [u8], word: [u8]) -> Int {
   times = occurrences_in(text, word)
   rarity = rarity_of(overall.articles, overall.with_word)
   if times == 0 {
@@ -187,7 +187,12 @@ pub spec fn text_in(state: State, edition: Edition, article: ArticleId) -> Text?
   state.articles.words_at(article, try own_revision(state, edition))
 }
 
-spec fn score_in(state: State, edition: Edition, query_words: [Text], article: ArticleId) -> Int? {
+pub spec fn score_in(
+  state: State,
+  edition: Edition,
+  query_words: [Text],
+  article: ArticleId,
+) -> Int? {
   score_of(state.statistics, edition.sources, query_words, text_in(state, edition, article))
 }
 

@@ -1,18 +1,18 @@
 // Runs an expression against an edition. The index only proposes articles. Each is then read once
 // and judged by its own words, so even the largest expression takes one pass over the articles.
 import ./articles { ArticleId, Articles, Revision }
-import ./expression { Expression, Pattern, Term }
+import ./expression { Expression, Pattern, Term, is_term_at }
 import ./matching { Scan, Scanner }
-import ./paging { Match, Page, is_ahead, is_past, is_ranking }
+import ./paging { Match, Page, PageSize, is_ahead, is_past, is_ranking }
 import ./parser
 import ./refusal { Refusal }
 import ./scoring { Scorer, WordStatistics, bm25, rarity_of }
-import ./search { Answer, Query, Totals, text_in, totals }
+import ./search { Answer, Position, Query, Totals, text_in, totals }
 import ./state { State }
 import ./statistics { Edition, Name, Source, Statistics }
 import ./summary { Summary, commonest_count, commonest_of, digest_of, finds_commonest, is_digest }
 
-part proofs/pattern_scores
+part proofs/pattern_scores, proofs/strategies
 
 pub data Count { fingerprint: Text, matches: Size }
 
@@ -37,6 +37,13 @@ pub fn find(state: State, query: Query) -> Answer {
     }
   } else {
     fails :no_edition
+  }
+
+  claim if succeeds
+      and can_score(state)
+      and state.statistics.edition(query.edition) is some(edition)
+      and parser.parse(query.text, edition.splitting) returns expression {
+    has_scores_in_range(state, edition, expression)
   }
 
   edition = state.statistics.edition(query.edition) else fail Refusal.no_edition
@@ -312,6 +319,13 @@ spec fn score_in(
   words = (try text_in(state, edition, article)).bytes.word_list()
   if not expression.holds_for(words) { return none }
   sum_of_scores(state.statistics, edition.sources, expression, words)
+}
+
+// No match is left off the pages because a Match can't hold its score.
+spec fn has_scores_in_range(state: State, edition: Edition, expression: Expression) -> Bool {
+  every article: ArticleId {
+    if score_in(state, edition, expression, article) is some(score) { 0 <= score <= 1 << 56 }
+  }
 }
 
 // Every change is proved to keep the first of these. The second is only tested.

@@ -54,26 +54,21 @@ proof fn gains_add_up(
 }
 
 // A sum doesn't depend on its order, or on the items that add nothing.
-proof fn same_amounts_add_alike(
-  a: [Pattern],
-  in_a: fn(Pattern) -> Int,
-  b: [Pattern],
-  in_b: fn(Pattern) -> Int,
-) {
-  require a.all_distinct(pattern => pattern), b.all_distinct(pattern => pattern)
-  require every pattern in a {
-    in_a(pattern) == if b.has(pattern) { in_b(pattern) } else { 0 }
+proof fn same_amounts_add_alike<T: Exact>(a: [T], in_a: fn(T) -> Int, b: [T], in_b: fn(T) -> Int) {
+  require a.all_distinct(item => item), b.all_distinct(item => item)
+  require every item in a {
+    in_a(item) == if b.has(item) { in_b(item) } else { 0 }
   }
 
-  require every pattern in b { a.has(pattern) or in_b(pattern) == 0 }
+  require every item in b { a.has(item) or in_b(item) == 0 }
   decreases a.size
 
   claim a.sum(in_a) == b.sum(in_b)
 
   if a.last() is some(last) {
-    if b.find_where(pattern => pattern == last) is some(at) {
+    if b.find_where(item => item == last) is some(at) {
       sum_without(b, at, in_b)
-      distinct_without(b, at, pattern => pattern)
+      distinct_without(b, at, item => item)
       same_amounts_add_alike(a[..a.size - 1], in_a, b.without(at), in_b)
     } else {
       same_amounts_add_alike(a[..a.size - 1], in_a, b, in_b)

@@ -1,7 +1,7 @@
 // Runs an expression against an edition. The index only proposes articles. Each is then read once
 // and judged by its own words, so even the largest expression takes one pass over the articles.
 import ./articles { ArticleId, Articles, Revision }
-import ./expression { Expression, Pattern, Term, is_term_at }
+import ./expression { Expression, Pattern }
 import ./matching { Scan, Scanner }
 import ./paging { Match, Page, PageSize, is_ahead, is_past, is_ranking }
 import ./parser
@@ -125,14 +125,11 @@ fn leads(articles: Articles, expression: Expression) -> Set<Pattern> {
     :term(term) => {
       rarest =
         term.min_by(pattern => articles.entry_count(pattern)) else panic("a term isn't empty")
-      patterns = Set.of([rarest])
-      proof term_leads(patterns, term, rarest)
-      patterns
+      Set.of([rarest])
     }
     :group(:all_of, operands) => {
       choices = operands.map(operand => leads(articles, operand))
       prove every at in 0..operands.size { are_leads(choices[at], operands[at]) }
-      prove every at in 0..operands.size { are_leads(choices[at], expression) }
       choices.min_by(choice => choice.keys().sum(pattern => articles.entry_count(pattern)))
         else panic("a group isn't empty")
     }

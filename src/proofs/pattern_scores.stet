@@ -1,11 +1,6 @@
 // Lemmas for the claim that `score_matches` gives each match its score.
 part of strategy
 
-proof fn term_leads(patterns: Set<Pattern>, term: Term, one: Pattern) {
-  require term.has(one), patterns.has(one)
-  claim are_leads(patterns, :term(term))
-}
-
 spec fn are_scorers(
   scorers: Map<Pattern, Scorer>,
   statistics: Statistics,
@@ -67,7 +62,6 @@ proof fn same_amounts_add_alike<T: Exact>(a: [T], in_a: fn(T) -> Int, b: [T], in
 
   if a.last() is some(last) {
     if b.find_where(item => item == last) is some(at) {
-      sum_without(b, at, in_b)
       distinct_without(b, at, item => item)
       same_amounts_add_alike(a[..a.size - 1], in_a, b.without(at), in_b)
     } else {

@@ -45,21 +45,15 @@ pub proof fn alternatives_score_as_search(
     words = text.bytes.word_list()
     prove every word in query_words {
       words.count(it => exactly(word).fits(it)) == articles.occurrences_in(text, word)
-    } by {
-      single_word(word, text)
     }
 
     prove every at in 0..written.size {
       operands[at].holds_for(words) == (articles.occurrences_in(text, written[at]) > 0)
-    } by {
-      single_word(written[at], text)
     }
 
+    // So the two have the same matches, and the lemma gives those the same scores.
     prove alternatives.holds_for(words)
       == not query_words.all(word => articles.occurrences_in(text, word) == 0)
-    prove alternatives.wanted() == written.map(word => exactly(word)) by {
-      wanted_words(operands, written)
-    }
 
     words_add_alike(state.statistics, edition.sources, alternatives, written, query_words, text)
   }
@@ -179,21 +173,6 @@ proof fn single_word(word: Text, text: Text) {
   claim words.count(it => exactly(word).fits(it)) == articles.occurrences_in(text, word)
   claim Expression.term([exactly(word)]).holds_for(words)
     == (articles.occurrences_in(text, word) > 0)
-
-  prove every at in 0..words.size {
-    is_term_at([exactly(word)], words, at) == (words[at] == word.bytes)
-  }
-}
-
-proof fn wanted_words(operands: [Expression], written: [Text]) {
-  require operands.size == written.size
-  require every at, word in written { operands[at] is :term(term) and term == [exactly(word)] }
-
-  claim operands.flat_map(operand => operand.wanted()) == written.map(word => exactly(word))
-
-  if operands.size > 0 {
-    wanted_words(operands[..operands.size - 1], written[..written.size - 1])
-  }
 }
 
 proof fn words_add_alike(

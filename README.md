@@ -28,9 +28,21 @@ ask 7002 coordinator PUBLISH    # OK south:2
 ask 7001 coordinator 'EDITION monday north:2 south:2' 'SEARCH monday 1 - aspirin stroke'
 ```
 ```text
-OK f6ed63d2007afcdd38d4232be9700148
-OK 1 f6ed63d2007afcdd38d4232be9700148 693147180 1:1049822123:100e1e66702599516bbe294e78fff5c2
+OK 706728bff41f99984b682334a859030c
+OK 1 706728bff41f99984b682334a859030c 693147180 1:1049822123:246689563c466bf6c68c54c1cd065722
 1 1049822123
+```
+
+This runs a reviewer's [search strategy](#search-strategies) on the same shard, and counts its matches there:
+
+```bash
+strategy='(aspirin OR warfarin) AND ("prevent* stroke" OR (bleed* NOT children))'
+ask 7001 coordinator "FIND monday 10 - $strategy" "COUNT monday $strategy"
+```
+```text
+OK 1 706728bff41f99984b682334a859030c - -
+1 2253794927
+OK 706728bff41f99984b682334a859030c 1
 ```
 
 ## Upgrading
@@ -57,26 +69,47 @@ A request is a line of UTF-8, of up to 64 KiB. The first is `AUTH role token`, w
 | coordinator | `PUBLISH` | `OK shard:number` | Summarizes this shard's articles, numbered by their revision, and starts delivering that to its peers |
 | coordinator | `EDITION name shard:number…` | `OK fingerprint` | Combines those summaries, one of which is this shard's |
 | coordinator | `SEARCH edition size position words…` | `OK n fingerprint bound position`, then n lines of `article score` | Gives a page of up to `size` matches. The first position is `-` |
+| coordinator | `FIND edition size position expression` | As for `SEARCH` | Gives a page of the articles that satisfy the expression |
+| coordinator | `COUNT edition expression` | `OK fingerprint n` | Counts them, on this shard |
 | coordinator | `EDITIONS` | `OK n`, then n lines of `name fingerprint shard:number…` | Lists the editions |
 | coordinator | `DROP edition` | `OK` | Drops an edition, and frees what only it needed |
 | coordinator | `FORGET shard` | `OK` | Forgets a peer that no edition uses, so that it can retire or start its numbers again |
 
-**To coordinate,** send `PUBLISH` to every shard, and then the same `EDITION` to each. After `ERR not_received`, wait and try again. After `ERR stale`, somebody has published since, so start over with a new name. Merge only the pages that have the same fingerprint.
+**To coordinate,** send `PUBLISH` to every shard, and then the same `EDITION` to each. After `ERR not_received`, wait and try again. After `ERR stale`, somebody has published since, so start over with a new name. Merge only the pages, and add up only the counts, that have the same fingerprint.
 
 A word has no case or accents, so `loken` finds "Løken" and `GIESSEN` finds "Gießen", and "10⁶" is the words `10` and `6`. NOTES.md has the whole rule. **A footnote mark joins its word,** since it can't be told from the ² of "Ca²⁺". So "aspirin¹" is `aspirin1`, and `aspirin` doesn't find it.
 
-An article matches if it has any of the query's words. Its score is BM25 (k1 = 1.2, b = 0.75) in whole billionths. Matches come by falling score, and then by rising article number. `bound` is the score of the best match that's left, and it and `position` are `-` if there's none. So a merged match is in its final place once it scores above every shard's bound.
+In `SEARCH`, an article matches if it has any of the query's words. Its score is BM25 (k1 = 1.2, b = 0.75) in whole billionths. Matches come by falling score, and then by rising article number. `bound` is the score of the best match that's left, and it and `position` are `-` if there's none. So a merged match is in its final place once it scores above every shard's bound.
+
+### Search strategies
+`FIND` and `COUNT` take an expression, and work on any edition, however old.
+
+| Write | To match an article that has |
+|-|-|
+| `IL-6`, `"il 6"` or `“IL 6”` | those words next to each other, in order |
+| `tumour*` | any word that begins with `tumour`, itself included |
+| `"randomi* controlled trial*"` | such words in a phrase |
+| `a AND b AND c` | all of them |
+| `a OR b OR c` | any of them |
+| `a NOT b NOT c` | the first, and none of the others |
+| `(a OR b) AND c` | either of the first two, and the third. Mixing operators always needs parentheses |
+
+A term is the text between two double quotes, or a run without quotes, parentheses or white space, and it's split into words in its edition's way. A `*` may end any of the parts that white space separates. An operator has to be unquoted and in capitals. There may be 1,000 terms, and parentheses 32 deep. Anything else, such as `aspirin trial`, `NOT mice` or `tum*r`, gets `ERR bad_query`, which leaves the connection open.
+
+A match's score adds up the distinct words and prefixes of the terms that aren't within the right side of any `NOT`, whether or not their own term matched. A word adds what it does in `SEARCH`. A prefix scores as one word, which occurs wherever any of its words does, and is as rare as the commonest of them over the edition's shards. `tumour` and `tumour*` both add.
+
+A position from `FIND` works only in `FIND`, with the same fingerprint and expression, though its spacing, quoting and spelling may differ.
 
 ### After `ERR full`
 The shard is short of memory, disk or connections. The request changed nothing, the connection is closed, and no request that followed it there was run. Other requests may have been using the room, so connect again and retry after a pause. If that fails too, don't keep trying, but make room:
-1. **`DROP` the editions that you don't need.** Each keeps its summaries and its old articles in memory. This is the usual cure for a `PUBLISH`, `EDITION`, `SUMMARY` or `SEARCH`, and needs no restart.
+1. **`DROP` the editions that you don't need.** Each keeps its summaries and its old articles in memory. This is the usual cure for a `PUBLISH`, `EDITION`, `SUMMARY`, `SEARCH`, `FIND` or `COUNT`, and needs no restart.
 2. **For a `PUT`, delete articles** or move them to another shard. Their room is freed after the next `PUBLISH`, once no edition has them.
 3. **Otherwise free some disk if that's full, or restart with a higher `STET_MEMORY`.** The shard may have too many different words to summarize, or too many matches to rank. If you've just deleted most of its articles, the restart alone may do.
 
 A request that runs out of memory when its change may already have been saved gets `ERR down`.
 
 ## How sure it is
-The proofs take the store's word for what its tables do. Unless they say otherwise, they cover only calls that don't panic. The main ones are in [src/proofs/answers.stet](src/proofs/answers.stet).
+The proofs take the store's word for what its tables do. Unless they say otherwise, they cover only calls that don't panic. The main ones are in [src/proofs/answers.stet](src/proofs/answers.stet) and [src/proofs/strategies.stet](src/proofs/strategies.stet).
 
 **Proved about searching.** The first three start from the articles that the index finds for a word. That it finds the right ones, with the right counts, is only tested, because a proof can't follow a walk of that index. A query is split in its edition's way, but which words that gives, for a query or an abstract, is only tested.
 - An article's score for a query is BM25, worked out from its words at the edition's revision and the sum of the edition's summaries, each counted once, and from nothing else. That the logarithm in a word's rarity is accurate is only tested.
@@ -84,6 +117,12 @@ The proofs take the store's word for what its tables do. Unless they say otherwi
 - A reader who follows the positions to the end is shown every match exactly once, best first, whatever the pages' sizes and whatever is edited, sent or swept in between, so long as the edition isn't dropped. Only the last page is short, and the bound is the best score that's left.
 - A search's reply has exactly its page's matches, bound and position, and that position reads back as it was written.
 - Having a word more often never lowers what it adds to a score, and being longer never raises it. It adds at most 2.2 times its rarity, and working that out can't overflow.
+
+**Proved about `FIND` and `COUNT`.** These start from the parsed expression. Parsing it is only tested, and so are two things that they rely on: that the index misses no article with a word or a prefix, and that a prefix's commonest word is counted rightly.
+- A reviewer who follows the positions to the end is shown every article of the edition that satisfies the expression exactly once, best first, and no other, whatever is edited, sent or swept in between, so long as the edition isn't dropped. `COUNT` says how many that is.
+- A match's score is the sum that Search strategies describes.
+- On two shards whose editions have the same fingerprint, an article with the same words matches and scores the same, with the same exception for the hash.
+- Single words joined by `OR` get exactly the matches and scores that `SEARCH` gives those words.
 
 **Proved about summaries and editions**
 - Looking a word up in a summary gives the count on its line, or 0 if it had no line. A peer's summary is only used once its `END` has been read.
@@ -97,19 +136,21 @@ The proofs take the store's word for what its tables do. Unless they say otherwi
 - The rules on editions and their articles are also checked on every write, which saves nothing if it fails.
 
 **Proved about callers.** That signing in finds the right caller is only tested.
-- Only an editor changes articles, and only a coordinator publishes, forgets a peer, or makes, drops or searches an edition. A peer's summary is saved only under its own name, with the number and counts that were read. `EDITION`, `DROP` and `FORGET` act only on what they name. The check on roles lets each make all of its own requests.
+- Only an editor changes articles, and only a coordinator publishes, forgets a peer, or makes, drops, searches or counts in an edition. A peer's summary is saved only under its own name, with the number and counts that were read. `EDITION`, `DROP` and `FORGET` act only on what they name. The check on roles lets each make all of its own requests.
 - A write is confirmed only after the store has taken it. For `PUBLISH`, that's only tested.
 
 **Only tested**
 - What the index finds for a word at each revision, and that this shard's own summary has its articles' true counts. Both are compared with a plain copy of the articles, through generated edits and sweeps.
-- The whole path. Two real shards, with generated edits, moves, queries and crashes, give exactly the scores of one that holds everything, and agree with a plain model of BM25.
+- The whole path. Two real shards, with generated edits, moves, queries, expressions and crashes, give exactly the scores of one that holds everything, and agree with a plain model of matching and BM25.
 - Confirmed writes survive crashes, power failures and a full disk, and callers who act at once don't disturb each other.
 - A shard that's full of ordinary abstracts can still search and publish, and takes new articles in place of deleted ones. NOTES.md says where that stops.
 - A request that runs out of memory gets a reply, and after `ERR full` nothing has changed, even when many callers crowd the shard at once.
-- A position is refused for other words or another fingerprint.
+- A position is refused for other words, another expression or another fingerprint, and doesn't pass between `SEARCH` and `FIND`.
 - A name is found, and scores the same, whether it's followed by a trademark sign or a space, and whether or not it's spelled plainly. Every character that Upgrading doesn't list is split as in the first release.
 - Editions that earlier releases saved keep their answers, as Upgrading says, and a summary may still have their articles' words.
 - Splitting words, parsing the rest of a request, which summaries are refused, delivering them to peers, and freeing old versions.
 
 ## Size
 The index is in memory. On four cores, a shard with 200,000 abstracts of 200 words took 1.5 GB and 23 s to start. It loaded 700 abstracts a second, and two shards published and exchanged summaries in 3 s. A search scores every match, which took 15 ms for two ordinary words, 0.3 s with a word that every abstract has, and about 6 s with a whole abstract as the query. NOTES.md lists the limits.
+
+`FIND` and `COUNT` add nothing to the index, and read each article that could match once for each page or count. With 50,000 abstracts, that took 40 ms for three ordinary words joined by `AND`, and 0.1 s by `OR`, which is ten times what `SEARCH` takes. A prefix of nearly every word took 0.4 s, and 1,000 common words, prefixes or two-word phrases took 0.6 to 3 s. The slowest that was tried, 250 phrases of 75 very wide prefixes, took 30 s. Other requests are served meanwhile.

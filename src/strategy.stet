@@ -1,6 +1,6 @@
 // Runs an expression against an edition. The index only proposes articles. Each is then read once
 // and judged by its own words, so even the largest expression takes one pass over the articles.
-import ./articles { ArticleId, Articles, Revision }
+import ./articles { ArticleId, Articles }
 import ./expression { Expression, Pattern }
 import ./matching { Scan, Scanner }
 import ./paging { Match, Page, PageSize, is_ahead, is_past, is_ranking }

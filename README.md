@@ -153,4 +153,4 @@ The proofs take the store's word for what its tables do. Unless they say otherwi
 ## Size
 The index is in memory. On four cores, a shard with 200,000 abstracts of 200 words took 1.5 GB and 23 s to start. It loaded 700 abstracts a second, and two shards published and exchanged summaries in 3 s. A search scores every match, which took 15 ms for two ordinary words, 0.3 s with a word that every abstract has, and about 6 s with a whole abstract as the query. NOTES.md lists the limits.
 
-`FIND` and `COUNT` add nothing to the index, and read each article that could match once for each page or count. With 50,000 abstracts, that took 40 ms for three ordinary words joined by `AND`, and 0.1 s by `OR`, which is ten times what `SEARCH` takes. A prefix of nearly every word took 0.4 s, and 1,000 common words, prefixes or two-word phrases took 0.6 to 3 s. The slowest that was tried, 250 phrases of 75 very wide prefixes, took 30 s. Other requests are served meanwhile.
+`FIND` and `COUNT` add nothing to the index, and read each article that could match once for each page or count. With 50,000 abstracts, that took 40 ms for three ordinary words joined by `AND`, and 0.1 s by `OR`, which is ten times what `SEARCH` takes. A prefix of nearly every word took 0.4 s, and 1,000 common words, prefixes or three-word phrases took 0.6 to 3 s. The slowest that was tried, 250 phrases of 75 very wide prefixes, took 30 s. Other requests are served meanwhile.

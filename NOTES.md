@@ -1,7 +1,7 @@
 # Notes
 
 ## Open questions about the spec
-- Do parentheses that change nothing, as in `(a) OR b` or `(a OR b)` for `a OR b`, count as other grouping? For now they do, so a position from one gets `ERR wrong_position` with the other. The ticket lets only spacing, quoting and spelling differ.
+None.
 
 ## Rules that must always hold
 1. With the same statistics, my article gets the same score whichever shard holds it. Two editions with the same fingerprint give the same score to an article with the same words, for any query.
@@ -18,6 +18,7 @@
 12. Paging through `FIND` shows every article of the edition that satisfies my expression exactly once, best first, and no other, whatever is edited meanwhile. `COUNT` says how many that is.
 13. With the same fingerprint, an article with the same words matches an expression and scores the same, whichever shard holds it.
 14. Single words joined by `OR` get exactly the matches and scores that `SEARCH` gives those words.
+15. An article is found, counted and scored the same, whether it or my query has a Greek letter other than μ, or its English name. That holds in a new edition, once the articles that were saved with such letters have been sent again. An edition that was saved while "α" and "alpha" were different words keeps its answers, by rule 4.
 
 ## Other rules that a user would notice
 - Peers are trusted, and a shard has one token, which it shows to them all. One that sends the highest number in another's name keeps that shard's real summaries out, until every edition with it is dropped and it's forgotten.
@@ -26,18 +27,20 @@
 - An edition lasts until a coordinator drops it. None expires.
 - The score is BM25, with no stemming and no stop words.
 - A word is a run of letters and digits, without its case or accents, so "IL-6" is "il" and "6", and "Sjögren" is "sjogren". A query's repeated word counts once.
-- Once case and accents are gone, ø is o, ł is l, đ and ð are d, ħ is h, ı is i, ß is ss, æ is ae, œ is oe, and þ is th. After that, only a word's first 200 bytes count.
+- Once case and accents are gone, ø is o, ł is l, đ and ð are d, ħ is h, ı is i, ß is ss, æ is ae, œ is oe, and þ is th.
+- Then too, α is alpha, β beta, γ gamma, δ delta, ε epsilon, ζ zeta, η eta, θ theta, ι iota, κ kappa, λ lambda, ν nu, ξ xi, ο omicron, π pi, ρ rho, σ and ς sigma, τ tau, υ upsilon, φ phi, χ chi, ψ psi, and ω omega, within the same word. That goes for signs that are read as those letters, such as ϰ, 𝛂 and the ohm sign. μ stays as it is.
+- Only a word's first 200 bytes count, once its letters have been respelled in those ways.
 - U+200C, U+200D, U+2060 and U+FEFF are skipped, as if they weren't there.
 - A superscript digit or a fraction sign (¼, ½, ¾, U+2150 to U+215F, U+2189) straight after one of 0 to 9 begins a new word, so "10¹²" is "10" and "12", and "2½" is "2", "1" and "2".
 - In an abstract or a query, ™, ℠, ®, Ⓡ, 🅪, 🅫 and 🅬 each end the word before them, are no part of any word, and add nothing to an article's length. Other signs that stand for letters or digits are read as those, so "Ca²⁺" is "ca2" and "5㎎" is "5mg".
 - A position from the first release gets `ERR wrong_position` if its query has ™ or ℠, and so has other words now.
 - A PUT that leaves an article's words as they were, or a DELETE of no article, makes no new revision. Only the words are kept, so an abstract can't be read back.
 - An article's number is from 1 to 2^53 - 1. Keeping it on just one shard is the editor's job. If two have it, it's counted twice, and both return it.
-- A summary is refused if a word isn't in the form above (where it may still have letters such as ø and ß), or if no articles could have its counts. One that reuses its number with other counts gets `ERR conflict`.
+- A summary is refused if a word isn't in the form above (where it may still have letters such as ø, ß and α), or if no articles could have its counts. One that reuses its number with other counts gets `ERR conflict`.
 - A summary may have 10^10 articles, 10^14 words and 32 MiB of lines, which is about two million different words. That goes for this shard's own too. PUT doesn't check it, so with more, PUBLISH gets `ERR too_long` until enough articles are deleted.
 - A page has 1 to 1,000 matches. There may be 100 editions, each of up to 256 shards. A name is 1 to 64 ASCII letters, digits, `-`, `_` or `.`.
 - All coordinators share the editions, and any may drop one.
-- A position works only in the request that gave it, and an edition with the same fingerprint. SEARCH needs the same words, in any order. FIND needs the same terms, operators and parentheses, in the same order.
+- A position works only in the request that gave it, and an edition with the same fingerprint. SEARCH needs the same words, in any order. FIND needs the same terms, operators and parentheses, in the same order, even parentheses that change nothing, as in `(a) OR b`.
 - Only an article's words are kept, so a phrase matches across punctuation, even the end of a sentence.
 - Between quotes, parentheses are punctuation, and a part with no words and no `*` is skipped, so `"IL - (6)"` is `IL-6`. Punctuation may come before a `*`, so `IL-*` is `il*`.
 - An expression of nothing but white space such as U+00A0, which doesn't separate a line's fields, gets `ERR bad_query`.

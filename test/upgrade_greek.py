@@ -1,0 +1,58 @@
+#!/usr/bin/env python3
+"""Opens a data folder that was saved by the third release, which told "TNF-α" from "TNF-alpha".
+
+It's the shard a, with these articles in the edition e. The fingerprint, the positions and e's scores
+are the ones that release gave.
+"""
+import shutil
+from pathlib import Path
+
+from shards import Client, start
+
+ARTICLES = {
+    1: "TNF-α blockade in arthritis",
+    2: "TNF-alpha blockade in arthritis",
+    3: "IL-1β activates NF-κB",
+    4: "IL-1beta activates NF-kappaB",
+    5: "β-blockers and beta agonists",
+    6: "ΔF508 in γδ T cells",
+    7: "5 \u00b5g of a μ-opioid",
+    8: "A mug of coffee in Gießen",
+}
+FINGERPRINT = "35ec652fd8d13739598f5cdfe294ca30"
+SEARCH_POSITION = "1:3133740200:6dd1e4747195cfedb60f290adcd70323"
+FIND_POSITION = "1:1827357339:afeff3a5a54eef2952277f7e9efbe6b8"
+
+# Each edition's matches for some expressions.
+ANSWERS = {
+    "e": {
+        "TNF-α": [(1, 3133740200)],
+        "TNF-alpha": [(2, 3133740200)],
+        "κ*": [(3, 1827357339)],
+        "kap*": [(4, 1827357339)],
+        '"β block*"': [(5, 3133740200)],
+        '"beta block*"': [],
+        "Gießen": [(8, 1692827964)],
+    },
+}
+
+
+def check_answers(editions):
+    coordinator = Client("north", "coordinator")
+    for edition in editions:
+        for expression, matches in ANSWERS[edition].items():
+            found = coordinator.read_all(edition, expression, "FIND")
+            assert [(article, -score) for score, article in found] == matches, (edition, expression)
+            assert coordinator.ok(f"COUNT {edition} {expression}")[1] == f"{len(matches)}"
+
+    assert coordinator.ok("EDITION e a:8") == [FINGERPRINT]
+    assert coordinator.listing(f"SEARCH e 1 {SEARCH_POSITION} TNF-α")[1] == [["2", "1306382861"]]
+    assert coordinator.listing(f"FIND e 1 {FIND_POSITION} α OR alpha")[1] == [["2", "1827357339"]]
+
+
+shutil.unpack_archive(Path(__file__).parent / "data" / "third_release.tar.xz")
+shard = start("north", known_as="a")
+try:
+    check_answers(["e"])
+finally:
+    shard.kill()

@@ -25,21 +25,21 @@ test "the articles can be read as they were at each revision" {
 
 test "every article is a candidate for a prefix that has most of the index" {
   var articles = Articles()
-  articles.put(7, List.filled_by(100, at => "β{at}").join(" "))
-  articles.put(8, "γ")
+  articles.put(7, List.filled_by(100, at => "μ{at}").join(" "))
+  articles.put(8, "я")
   articles.delete(7)
 
-  expect articles.entry_count(Pattern { word: "β1", is_prefix: false }) == 1
-  expect articles.entry_count(Pattern { word: "β1", is_prefix: true }) == 11
-  expect articles.candidates(Set.of([Pattern { word: "β1", is_prefix: true }]), 2).keys() == [7]
-  expect articles.candidates(Set.of([Pattern { word: "β", is_prefix: true }]), 2).keys() == [7, 8]
+  expect articles.entry_count(Pattern { word: "μ1", is_prefix: false }) == 1
+  expect articles.entry_count(Pattern { word: "μ1", is_prefix: true }) == 11
+  expect articles.candidates(Set.of([Pattern { word: "μ1", is_prefix: true }]), 2).keys() == [7]
+  expect articles.candidates(Set.of([Pattern { word: "μ", is_prefix: true }]), 2).keys() == [7, 8]
 }
 
 test "a summary counts each current article once for each word that it has" {
   var articles = Articles()
   expect articles.summarize().articles == 0
 
-  articles.put(1, "p53 p53 P5 β")
+  articles.put(1, "p53 p53 P5 μ")
   articles.put(2, "replaced p53")
   articles.put(2, "p53 z")
   articles.put(3, "deleted p5")
@@ -48,7 +48,7 @@ test "a summary counts each current article once for each word that it has" {
 
   summary = articles.summarize()
   expect summary.articles == 3 and summary.total_length == 6
-  expect summary.listing == "p5 1\np53 2\nz 1\nβ 1\n"
+  expect summary.listing == "p5 1\np53 2\nz 1\nμ 1\n"
 }
 
 test "a version is needed by a published revision that has it, and by any that may yet be" {

@@ -88,6 +88,7 @@ type Word =
   | sjogren
   | giessen
   | beta
+  | micro
   | sequence
   | gene(GeneNumber)
 
@@ -108,7 +109,8 @@ fn Word.spelling(self, is_plain: Bool) -> Text {
     :clots => if is_plain { "clots" } else { "(clots)" }
     :sjogren => if is_plain { "sjogren" } else { "Sjögren" }
     :giessen => if is_plain { "GIESSEN" } else { "Gie\u{200c}ßen" }
-    :beta => if is_plain { "β" } else { "Β" }
+    :beta => if is_plain { "beta" } else { "β" }
+    :micro => if is_plain { "μ" } else { "Μ" }
     :sequence => "acgt".repeat(if is_plain { 50 } else { 60 })
     :gene(number) => if is_plain { "p{number}" } else { "P{number}" }
   }
@@ -446,7 +448,17 @@ test "so does an edition of many articles with a large vocabulary" {
 }
 
 fn draw_word(edit rng: random.Rng) -> Word {
-  named: List<Word> = [:aspirin, :bleeding, :clot, :clots, :sjogren, :giessen, :beta, :sequence]
+  named: List<Word> = [
+    :aspirin,
+    :bleeding,
+    :clot,
+    :clots,
+    :sjogren,
+    :giessen,
+    :beta,
+    :micro,
+    :sequence,
+  ]
   if rng.below(3) == 0 {
     named[rng.below(named.size)]
   } else {

@@ -470,18 +470,22 @@ test "a name or a number is found however it's spelled" {
 
 test "a peer's summary may have words that an earlier release saved" {
   with_shard(() => {
-    expect peer("north", "SUMMARY 1 1 2\ngießen 1\nløken 1\nEND") == "OK"
+    expect peer("north", "SUMMARY 1 1 3\ngießen 1\nløken 1\nα 1\nEND") == "OK"
   })
 }
 
 // ## Search strategies
 
-const review_fingerprint = "ad54b260f386e28ad68600b26761624c"
+const review_fingerprint = "d74efea1297141e1b3980db670632a2d"
+
+fn with_shard_a(scenario: fn()) {
+  flags: List<Text> = ["--name", "a", "--listen", "127.0.0.1:8090", "--data", "data"]
+  scenarios.run(main, settings: flags + tokens(), scenario)
+}
 
 // The shard a, with six articles in the edition e.
 fn with_review(scenario: fn()) {
-  flags: List<Text> = ["--name", "a", "--listen", "127.0.0.1:8090", "--data", "data"]
-  scenarios.run(main, settings: flags + tokens(), () => {
+  with_shard_a(() => {
     texts = [
       "IL-6 drives tumour growth",
       "IL-2 given for 6 weeks shrank tumours",
@@ -642,6 +646,77 @@ test "a bad expression is refused, and leaves the connection open" {
   })
 }
 
+// ## Greek letters
+
+// The shard a, with eight articles in the edition e.
+fn with_greek(scenario: fn()) {
+  with_shard_a(() => {
+    texts = [
+      "TNF-α blockade in arthritis",
+      "TNF-alpha blockade in arthritis",
+      "IL-1β activates NF-κB",
+      "IL-1beta activates NF-kappaB",
+      "β-blockers and beta agonists",
+      "ΔF508 in γδ T cells",
+      "5 \u{b5}g of a μ-opioid",
+      "A mug of coffee in Gießen",
+    ]
+
+    for at, text in texts { expect editor("PUT {at + 1} {text}") == "OK {at + 1}" }
+    expect coordinator("PUBLISH") == "OK a:8"
+    _ = edition("e a:8")
+    scenario()
+  })
+}
+
+const greek_answers: List<(List<Text>, Text)> = [
+  ([`TNF-α`, `TNF-alpha`, `"tnf ALPHA"`, `TNF-ά`, `TNF-𝛂`], "1=2612765722, 2=2612765722"),
+  ([`IL-1β AND NF-kappaB`, `IL-1beta AND NF-κB`], "3=5225531444, 4=5225531444"),
+  ([`NF-ϰB`], "3=2612765722, 4=2612765722"),
+  ([`κ*`, `kap*`], "3=1306382861, 4=1306382861"),
+  ([`β OR beta`], "5=2497112744"),
+  ([`"beta block*"`], "5=3803495605"),
+  ([`deltaF508`, `δf508`, `gammadelta`], "6=1827357339"),
+  (["\u{b5}g", "\u{3bc}g"], "7=1692827964"),
+  ([`mug`, `giessen`], "8=1692827964"),
+  ([`μ-opioid`], "7=3385655928"),
+  ([`arthritis NOT TNF-alpha`, `"NF-kappa B"`, `NF-kappa`, `"gamma delta"`, `mu-opioid`], ""),
+]
+
+test "a Greek letter and its name find the same articles, with the same scores" {
+  with_greek(() => {
+    for (texts, matches) in greek_answers {
+      for text in texts { expect found("e", text) == matches }
+    }
+
+    for text in ["β", "beta", "β beta"] {
+      expect search("e", 9, "-", text).matches == ["5 2497112744"]
+    }
+  })
+}
+
+test "a position passes from a Greek letter's name to the letter" {
+  with_greek(() => {
+    first = read_page("FIND e 1 - TNF-alpha")
+    expect first.matches == ["1 2612765722"] and first.bound == "2612765722"
+    expect read_page("FIND e 1 {first.position} TNF-α").matches == ["2 2612765722"]
+    expect coordinator("FIND e 1 {first.position} (TNF-α)") == "ERR wrong_position"
+  })
+}
+
+test "an article is saved with its Greek letters' names, up to a word's 200 bytes" {
+  with_greek(() => {
+    expect editor("PUT 1 TNF-alpha blockade in arthritis") == "OK 8"
+    expect editor("PUT 9 {"α".repeat(41)}") == "OK 9" and coordinator("PUBLISH") == "OK a:9"
+    _ = edition("f a:9")
+    for text in ["α".repeat(40), "α".repeat(50), "alpha".repeat(40)] {
+      expect found("f", text) == "9=2804180476"
+    }
+
+    expect found("f", "α".repeat(39)) == ""
+  })
+}
+
 // ## Old versions
 
 fn stored_versions() -> Size {
@@ -724,11 +799,11 @@ test "a peer that was down gets just the newest summary, though another peer nev
     listen_at("silent", 9001)
     since = checkpoint()
     expect editor("PUT 1 aspirin") == "OK 1" and coordinator("PUBLISH") == "OK here:1"
-    expect editor("PUT 2 Aspirin, β") == "OK 2" and coordinator("PUBLISH") == "OK here:2"
+    expect editor("PUT 2 Aspirin, μ") == "OK 2" and coordinator("PUBLISH") == "OK here:2"
     wait(5s)
 
     answer_call("north", 9002)
-    expect send("north", "OK 0") == "SUMMARY 2 2 3\naspirin 2\nβ 1\nEND"
+    expect send("north", "OK 0") == "SUMMARY 2 2 3\naspirin 2\nμ 1\nEND"
     expect since.was_logged("can't deliver") and not since.was_logged(token_of("here"))
   })
 }

@@ -19,6 +19,8 @@ test "any of Unicode's white space separates terms, operators and parts" {
 
 test "a term is split in its edition's way" {
   expect parse("Løk* OR 10⁶", :v1).canonical_text() == `("løk*" OR "106")`
+  expect parse("NF-κ*", :v2).canonical_text() == `("nf κ*")`
+  expect parse("NF-κ*", :v3).canonical_text() == `("nf kappa*")`
 }
 
 test "anything else is refused" {

@@ -37,6 +37,7 @@ pub data Edition { sources: Sources, fingerprint: Text, splitting: Splitting = :
 table heading(splitting: Splitting) -> Str {
   :v1 => ""
   :v2 => "#v2\n"
+  :v3 => "#v3\n"
 }
 
 // A summary is kept for as long as it's its shard's newest, or an edition has it.
@@ -175,7 +176,7 @@ pub fn Statistics.make_edition(edit self, name: Name, sources: Sources) -> Editi
   // proofs/fingerprint.stet shows that this depends on every count of every summary, and on the
   // splitting.
   claim if succeeds and not old @editions.has(name) {
-    result.splitting is :v2 and result.fingerprint == hash(@manifest(result))
+    result.splitting is :v3 and result.fingerprint == hash(@manifest(result))
   }
 
   // A refusal changes nothing, and a new edition changes nothing else.

@@ -4,12 +4,12 @@ import unicode
 
 const max_word_size = 200
 
-// An edition splits queries as it did when it was made, so neither of these may ever change. v2
-// adds `respaced` and `plain_spelling`.
-pub type Splitting = v1 | v2
+// An edition splits queries as it did when it was made, so none of these may ever change. v2 adds
+// `respaced` and `plain_spelling`, and v3 adds `greek_name`.
+pub type Splitting = v1 | v2 | v3
 
 // Articles and new editions get this one.
-pub const latest: Splitting = :v2
+pub const latest: Splitting = :v3
 
 // A word is a run of letters and digits, without its case or accents. Only the start of a very long
 // one is kept, such as a gene sequence.
@@ -18,8 +18,8 @@ pub fn words_of(text: Str, splitting: Splitting = latest) -> List<Text> {
   for c in normalized(text, splitting).chars {
     if is_word_char(c) {
       folded = unicode.fold_char(c)
-      if splitting is :v2 and plain_spelling(folded) is some(plain) {
-        word.add(plain)
+      if respelling(folded, splitting) is some(letters) {
+        word.add(letters)
       } else {
         word.push_char(folded)
       }
@@ -33,7 +33,7 @@ pub fn words_of(text: Str, splitting: Splitting = latest) -> List<Text> {
 }
 
 // Whether some splitting could have made this word. Saved articles keep the words of v1, which can
-// also make all that v2 can.
+// also make all that the later ones can.
 pub fn is_word(text: Str) -> Bool { words_of(text, :v1) == [text] }
 
 // NFKD would spell ™ and ℠ as letters, which would join the name before them, so they become spaces
@@ -42,7 +42,7 @@ fn normalized(text: Str, splitting: Splitting) -> Text {
   if text.is_ascii() { return text }
   match splitting {
     :v1 => unicode.nfkd(text.replace("™", " ").replace("℠", " "))
-    :v2 => unicode.nfkd(respaced(text))
+    :v2 | :v3 => unicode.nfkd(respaced(text))
   }
 }
 
@@ -63,6 +63,14 @@ fn is_superscript_or_fraction(c: Char) -> Bool {
   c is '⁰' | '¹' | '²' | '³' | '⁴'..='⁹' | '¼' | '½' | '¾' | '\u{2150}'..='\u{215f}' | '\u{2189}'
 }
 
+fn respelling(letter: Char, splitting: Splitting) -> Str? {
+  match splitting {
+    :v1 => none
+    :v2 => plain_spelling(letter)
+    :v3 => plain_spelling(letter) else greek_name(letter)
+  }
+}
+
 // NFKD leaves these letters whole.
 table plain_spelling(letter: Char) -> Str? {
   'ø'        => "o"
@@ -75,6 +83,34 @@ table plain_spelling(letter: Char) -> Str? {
   'œ'        => "oe"
   'þ'        => "th"
   else       => none
+}
+
+// ς has been folded to σ. μ is left out, since it usually means micro, and "µg" isn't "mug".
+table greek_name(letter: Char) -> Str? {
+  'α'  => "alpha"
+  'β'  => "beta"
+  'γ'  => "gamma"
+  'δ'  => "delta"
+  'ε'  => "epsilon"
+  'ζ'  => "zeta"
+  'η'  => "eta"
+  'θ'  => "theta"
+  'ι'  => "iota"
+  'κ'  => "kappa"
+  'λ'  => "lambda"
+  'ν'  => "nu"
+  'ξ'  => "xi"
+  'ο'  => "omicron"
+  'π'  => "pi"
+  'ρ'  => "rho"
+  'σ'  => "sigma"
+  'τ'  => "tau"
+  'υ'  => "upsilon"
+  'φ'  => "phi"
+  'χ'  => "chi"
+  'ψ'  => "psi"
+  'ω'  => "omega"
+  else => none
 }
 
 fn is_word_char(c: Char) -> Bool { unicode.is_letter(c) or unicode.is_digit(c) }

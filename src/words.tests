@@ -3,9 +3,11 @@ import ./summary { digest_of }
 fn joined(text: Str) -> Text { words_of(text).join(" ") }
 
 test joined {
-  "IL-6 and TNF-α, in 12 mice."  => "il 6 and tnf α in 12 mice"
+  "IL-6 and TNF-α, in 12 mice."  => "il 6 and tnf alpha in 12 mice"
   "Sjögren SJO\u{308}GREN"       => "sjogren sjogren"
   "5 µg, 5 μg of Ca²⁺"           => "5 μg 5 μg of ca2"
+  "NF-κB ΔF508 γδ 5㏀ α\u{301}"  => "nf kappab deltaf508 gammadelta 5komega alpha"
+  "ɑ ϝ Μ ∆F508 ∑"                => "ɑ ϝ μ f508"
   "ﬁbro\u{ad}sis"                => "fibrosis"
   " \t—\r"                       => ""
   "Keytruda™ in melanoma"        => "keytruda in melanoma"
@@ -16,7 +18,7 @@ test joined {
 
 test "a long word is cut between characters" {
   expect joined("A".repeat(201)) == "a".repeat(200)
-  expect joined("a" + "β".repeat(100)) == "a" + "β".repeat(99)
+  expect joined("a" + "μ".repeat(100)) == "a" + "μ".repeat(99)
 }
 
 test "a trademark sign, like a space, only keeps the words on its two sides apart" (
@@ -53,6 +55,45 @@ test "a letter gives the same words as its plain spelling" (before: Text, after:
 test "a long word is cut once it has its plain spelling" {
   expect joined("ø".repeat(201)) == "o".repeat(200)
   expect joined("a".repeat(199) + "ß") == "a".repeat(199) + "s"
+}
+
+const greek_names: List<(Text, Text)> = [
+  ("αΑάᾷ𝛂", "alpha"),
+  ("βΒϐᵝ", "beta"),
+  ("γΓℽ", "gamma"),
+  ("δΔ𝚫", "delta"),
+  ("εΕϵΈ", "epsilon"),
+  ("ζΖ", "zeta"),
+  ("ηΗή", "eta"),
+  ("θΘϑϴ", "theta"),
+  ("ιΙΐ", "iota"),
+  ("κΚϰ", "kappa"),
+  ("λΛ", "lambda"),
+  ("νΝ", "nu"),
+  ("ξΞ", "xi"),
+  ("οΟό", "omicron"),
+  ("πΠϖℼ", "pi"),
+  ("ρΡϱῥ", "rho"),
+  ("σΣςϲ", "sigma"),
+  ("τΤ", "tau"),
+  ("υΥϒϋ", "upsilon"),
+  ("φΦϕ", "phi"),
+  ("χΧ", "chi"),
+  ("ψΨ", "psi"),
+  ("ωΩώ\u{2126}", "omega"),
+]
+
+test "a Greek letter gives the same words as its name" (before: Text, after: Text) {
+  for (letters, name) in greek_names {
+    for letter in letters.chars {
+      expect words_of("{before}{letter}{after}") == words_of("{before}{name}{after}")
+    }
+  }
+}
+
+test "a long word is cut once it has its Greek letters' names" {
+  expect joined("α".repeat(41)) == "alpha".repeat(40)
+  expect joined("a".repeat(199) + "β") == "a".repeat(199) + "b"
 }
 
 const invisibles = "\u{200c}\u{200d}\u{2060}\u{feff}"
@@ -127,13 +168,30 @@ test "v2 splits every character as v1 does, apart from those" {
       for letter in letters.chars { expected = expected.replace("{letter}", plain) }
     }
 
-    expect joined("{before}{c}b") == expected
+    expect words_of("{before}{c}b", :v2).join(" ") == expected
+  }
+}
+
+test "v3 splits every character as v2 does, apart from the Greek letters" {
+  set_time_limit(120s)
+  before = each("a", "1")
+  for code in 0..=0x10ffff {
+    c = Char.of(u32(code)) else continue
+    var expected = words_of("{before}{c}b", :v2).join(" ")
+    for (letters, name) in greek_names {
+      if expected.is_ascii() { break }
+      small_letter = letters.first_bytes(2)
+      expected = expected.replace(small_letter, name)
+    }
+
+    expect words_of("{before}{c}b", :v3).join(" ") == expected
   }
 }
 
 test is_word {
   "p53"   => true
   "løken" => true
+  "κb"    => true
   "P53"   => false
   "il-6"  => false
   "é"     => false

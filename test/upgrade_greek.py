@@ -34,6 +34,13 @@ ANSWERS = {
         '"beta block*"': [],
         "Gießen": [(8, 1692827964)],
     },
+    "g": {"TNF-α": [(2, 3133740200)], "TNF-alpha": [(2, 3133740200)]},
+    "h": {
+        "TNF-α": [(1, 2612765722), (2, 2612765722)],
+        "TNF-alpha": [(1, 2612765722), (2, 2612765722)],
+        "κ*": [(3, 1306382861), (4, 1306382861)],
+        '"beta block*"': [(5, 3803495605)],
+    },
 }
 
 
@@ -50,9 +57,28 @@ def check_answers(editions):
     assert coordinator.listing(f"FIND e 1 {FIND_POSITION} α OR alpha")[1] == [["2", "1827357339"]]
 
 
+def make_new_editions():
+    """g is made before the articles are sent again, and h after."""
+    editor, coordinator = Client("north", "editor"), Client("north", "coordinator")
+    assert coordinator.ok("EDITION g a:8") != [FINGERPRINT], "g has e's fingerprint"
+    assert coordinator.ask(f"SEARCH g 1 {SEARCH_POSITION} TNF-α") == ["ERR", "wrong_position"]
+
+    # The first summaries still have the later articles' Greek letters.
+    for (article, text), revision in zip(ARTICLES.items(), [9, 9, 10, 10, 11, 12, 12, 12]):
+        assert editor.ok(f"PUT {article} {text}") == [f"{revision}"]
+        assert coordinator.ok("PUBLISH") == [f"a:{revision}"]
+    coordinator.ok("EDITION h a:12")
+
+
 shutil.unpack_archive(Path(__file__).parent / "data" / "third_release.tar.xz")
 shard = start("north", known_as="a")
 try:
     check_answers(["e"])
+    make_new_editions()
+    check_answers(["e", "g", "h"])
+    shard.kill()
+    shard.wait()
+    shard = start("north", known_as="a")
+    check_answers(["e", "g", "h"])
 finally:
     shard.kill()

@@ -82,6 +82,7 @@ def check_largest_requests():
         editor.ok("PUT 2 " + "\ufdfa" * ((MAX_LINE - 6) // 3))  # Each of these is four words.
         editor.ok("PUT 3 " + "x™" * ((MAX_LINE - 6) // 4))
         editor.ok("PUT 4 " + "1½ß" * ((MAX_LINE - 6) // 5))
+        editor.ok("PUT 5 " + "ε" * ((MAX_LINE - 6) // 2))
 
     lines = MAX_LISTING // 16
     listing = "".join(f"w{i:012} 1\n" for i in range(lines))
@@ -100,6 +101,9 @@ def check_largest_requests():
     with timed("the query with the most fractions"):
         _, page = coordinator.listing("SEARCH large 1000 - " + "1½ß" * ((MAX_LINE - 20) // 5))
     assert [article for article, _ in page] == ["4"]
+    with timed("the query with the most Greek letters"):
+        _, page = coordinator.listing("SEARCH large 1000 - " + "ε" * ((MAX_LINE - 20) // 2))
+    assert [article for article, _ in page] == ["5"]
 
 
 def check_old_data(shards):

@@ -60,11 +60,13 @@ def check_many_terms():
 def check_long_terms():
     letters = [chr(0x4E00 + i) for i in range(MAX_EXPRESSION // 5)]
     run = "a " * (MAX_EXPRESSION // 4)
-    load([(1, LONGEST_TERM), (2, " ".join(letters)), (3, f"{run}b {run}")])
+    greek = "-".join(["ε" * 29] * (MAX_EXPRESSION // 59))  # Each of these fills a word's 200 bytes.
+    load([(1, LONGEST_TERM), (2, " ".join(letters)), (3, f"{run}b {run}"), (4, greek)])
     coordinator = make_edition()
     check("the longest term", coordinator, LONGEST_TERM, [1])
     check("the most prefixes", coordinator, '"' + "* ".join(letters) + '"', [2])
     check("a phrase that nearly matches everywhere", coordinator, f'"{run}a"', [])
+    check("a phrase of the longest Greek words", coordinator, greek, [4])
 
 
 def check_largest_summary():

@@ -28,8 +28,8 @@ ask 7002 coordinator PUBLISH    # OK south:2
 ask 7001 coordinator 'EDITION monday north:2 south:2' 'SEARCH monday 1 - aspirin stroke'
 ```
 ```text
-OK 706728bff41f99984b682334a859030c
-OK 1 706728bff41f99984b682334a859030c 693147180 1:1049822123:246689563c466bf6c68c54c1cd065722
+OK 577c8b7c975da497a6ba36638c9cdd9a
+OK 1 577c8b7c975da497a6ba36638c9cdd9a 693147180 1:1049822123:81f6befa5f05ac4f44ddb24fec69aef5
 1 1049822123
 ```
 
@@ -40,20 +40,22 @@ strategy='(aspirin OR warfarin) AND ("prevent* stroke" OR (bleed* NOT children))
 ask 7001 coordinator "FIND monday 10 - $strategy" "COUNT monday $strategy"
 ```
 ```text
-OK 1 706728bff41f99984b682334a859030c - -
+OK 1 577c8b7c975da497a6ba36638c9cdd9a - -
 1 2253794927
-OK 706728bff41f99984b682334a859030c 1
+OK 577c8b7c975da497a6ba36638c9cdd9a 1
 ```
 
 ## Upgrading
 Earlier releases split some text into other words. Their data still opens, and its articles keep the words that they were saved with until they're sent again.
 - **Send an article again if it has any of these,** and then `PUBLISH` and make a new edition. Until then a new edition misses it by those words, even if the query spells them as the article does. A `PUT` makes a new revision only if the words differ, so it's safe to send every article.
-  - ø, ł, đ, ð, ħ, ı, ß, æ, œ or þ, in either case, with any accent, or as a sign such as ℏ
-  - the invisible U+200C, U+200D, U+2060 or U+FEFF
-  - a superscript digit or a fraction sign straight after one of 0 to 9, as in `10⁶` or `2½`
-  - Ⓡ, 🅪, 🅫 or 🅬
+  - a Greek letter from α to ω other than μ, in either case, with any accent, or as a sign such as ϰ, 𝛂 or the ohm sign, if any earlier release saved it
+  - any of the following, if the first or second release saved it:
+    - ø, ł, đ, ð, ħ, ı, ß, æ, œ or þ, in either case, with any accent, or as a sign such as ℏ
+    - the invisible U+200C, U+200D, U+2060 or U+FEFF
+    - a superscript digit or a fraction sign straight after one of 0 to 9, as in `10⁶` or `2½`
+    - Ⓡ, 🅪, 🅫 or 🅬
   - ™ or ℠, if the first release saved it, which read `Keytruda™` as `keytrudatm`
-- **An edition that's already saved keeps its fingerprint, its positions and its answers,** since it goes on splitting queries as the second release did. So there `loken` still misses "Løken". The exception is a query with ™ or ℠ in an edition from the first release, where `Keytruda™` now means `keytruda`.
+- **An edition that's already saved keeps its fingerprint, its positions and its answers,** since it goes on splitting queries as its own release did. So there `TNF-alpha` still misses "TNF-α", and in one from the first or second release, `loken` misses "Løken". The exception is a query with ™ or ℠ in an edition from the first release, where `Keytruda™` now means `keytruda`.
 - **Upgrade every shard before you make the next edition.** A new edition never has a fingerprint that an earlier release would give, so their pages can't be merged. Summaries still pass between them.
 - **Take a backup if you may go back.** An earlier release refuses a data folder once a new edition has been saved in it.
 
@@ -78,6 +80,10 @@ A request is a line of UTF-8, of up to 64 KiB. The first is `AUTH role token`, w
 **To coordinate,** send `PUBLISH` to every shard, and then the same `EDITION` to each. After `ERR not_received`, wait and try again. After `ERR stale`, somebody has published since, so start over with a new name. Merge only the pages, and add up only the counts, that have the same fingerprint.
 
 A word has no case or accents, so `loken` finds "Løken" and `GIESSEN` finds "Gießen", and "10⁶" is the words `10` and `6`. NOTES.md has the whole rule. **A footnote mark joins its word,** since it can't be told from the ² of "Ca²⁺". So "aspirin¹" is `aspirin1`, and `aspirin` doesn't find it.
+
+A Greek letter is read as its English name, so `TNF-alpha` and `TNF-α` each find both spellings. There are two limits:
+- **μ stays as it is,** since it usually means micro, and "µg" mustn't become `mug`. So `mu-opioid` doesn't find "μ-opioid". Search for `mu-opioid OR μ-opioid`.
+- **The name stays within the letter's word,** so "NF-κB" is `nf` and `kappab`. `NF-kappa` and `NF-kappaB` differ: the first finds "NF-kappa B", and the second finds "NF-κB". `NF-kappa*` finds both.
 
 In `SEARCH`, an article matches if it has any of the query's words. Its score is BM25 (k1 = 1.2, b = 0.75) in whole billionths. Matches come by falling score, and then by rising article number. `bound` is the score of the best match that's left, and it and `position` are `-` if there's none. So a merged match is in its final place once it scores above every shard's bound.
 
@@ -146,7 +152,7 @@ The proofs take the store's word for what its tables do. Unless they say otherwi
 - A shard that's full of ordinary abstracts can still search and publish, and takes new articles in place of deleted ones. NOTES.md says where that stops.
 - A request that runs out of memory gets a reply, and after `ERR full` nothing has changed, even when many callers crowd the shard at once.
 - A position is refused for other words, another expression or another fingerprint, and doesn't pass between `SEARCH` and `FIND`.
-- A name is found, and scores the same, whether it's followed by a trademark sign or a space, and whether or not it's spelled plainly. Every character that Upgrading doesn't list is split as in the first release.
+- A name is found, and scores the same, whether it's followed by a trademark sign or a space, and whether or not it's spelled plainly. In a new edition, an article that this release saved is found, counted and scored the same, whether it or the query has a Greek letter other than μ, or its name. Every character that Upgrading doesn't list is split as in the first release.
 - Editions that earlier releases saved keep their answers, as Upgrading says, and a summary may still have their articles' words.
 - Splitting words, parsing the rest of a request, which summaries are refused, delivering them to peers, and freeing old versions.
 

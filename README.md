@@ -115,7 +115,7 @@ The shard is short of memory, disk or connections. The request changed nothing, 
 A request that runs out of memory when its change may already have been saved gets `ERR down`.
 
 ## How sure it is
-The proofs take the store's word for what its tables do. Unless they say otherwise, they cover only calls that don't panic. The main ones are in [src/proofs/answers.stet](src/proofs/answers.stet) and [src/proofs/strategies.stet](src/proofs/strategies.stet).
+The main proofs are in [src/proofs/answers.stet](src/proofs/answers.stet) and [src/proofs/strategies.stet](src/proofs/strategies.stet). They take the store's word for what its tables do. Unless they say otherwise, they cover only calls that don't panic or run out of memory or disk. An article's words are the ones that it was saved with, so after an [upgrade](#upgrading) two copies of one abstract may have different words.
 
 **Proved about searching.** The first three start from the articles that the index finds for a word. That it finds the right ones, with the right counts, is only tested, because a proof can't follow a walk of that index. A query is split in its edition's way, but which words that gives, for a query or an abstract, is only tested.
 - An article's score for a query is BM25, worked out from its words at the edition's revision and the sum of the edition's summaries, each counted once, and from nothing else. That the logarithm in a word's rarity is accurate is only tested.
@@ -131,19 +131,20 @@ The proofs take the store's word for what its tables do. Unless they say otherwi
 - Single words joined by `OR` get exactly the matches and scores that `SEARCH` gives those words.
 
 **Proved about summaries and editions**
-- Looking a word up in a summary gives the count on its line, or 0 if it had no line. A peer's summary is only used once its `END` has been read.
+- Looking a word up in a summary gives the count on its line, or 0 if it has no line. A peer's summary is only used once its `END` has been read. That it has every line that was sent is only tested.
 - A summary with a higher number becomes its shard's newest, exactly as it was parsed, and leaves other shards' alone. The one that it replaces is gone, unless an edition has it. A late or repeated one changes nothing.
-- A new edition is made just when its summaries are their shards' newest and there are fewer than 100. Otherwise the refusal's reason is true, and nothing changes. A request that leaves this shard out is refused before that, and it's only tested that no other is.
-- Two editions have the same fingerprint just when they have the same shards, numbers and counts and split queries in the same way, with the same exception for the hash. A new edition always splits them the new way.
+- A new edition is made just when its name is free, its summaries are their shards' newest, and there are fewer than 100 editions. Otherwise nothing changes, and a refusal gives a true reason. A request that leaves this shard out is always refused. It's only tested that one that includes it never gets `ERR own_shard`.
+- Two editions have the same fingerprint just when they have the same shards, numbers and counts and split queries in the same way, with the same exception for the hash. A new edition always splits queries in this release's way.
 
 **Proved of every change,** whether a request or the sweeper makes it. A new shard's data starts out consistent and each change keeps it so, but nothing checks that of a data folder as it's opened.
 - No edition is altered, and nor is any summary. An edition's summaries stay for as long as it does.
 - Every revision that's published, or still could be, has the articles that it had. A `PUT` or `DELETE` changes just its own article, in a new revision.
 - The rules on editions and their articles are also checked on every write, which saves nothing if it fails.
 
-**Proved about callers.** That signing in finds the right caller is only tested.
-- Only an editor changes articles, and only a coordinator publishes, forgets a peer, or makes, drops, searches or counts in an edition. A peer's summary is saved only under its own name, with the number and counts that were read. `EDITION`, `DROP` and `FORGET` act only on what they name. The check on roles lets each make all of its own requests.
-- A write is confirmed only after the store has taken it. For `PUBLISH`, that's only tested.
+**Proved about callers.** That signing in finds the right caller is only tested. A caller is whoever has the token, and a shard's peers all have its token.
+- Only an editor changes articles, and only a coordinator publishes, forgets a peer, or makes, drops, searches or counts in an edition. The check on roles never refuses a role's own requests.
+- A peer's summary is saved only under its own name, with the number and counts that were read. `EDITION`, `DROP` and `FORGET` act only on what they name.
+- A write is confirmed only after the store has taken it. The proved part is that `OK` waits for the store to save. That the requested change is part of what's saved is only tested. For `PUBLISH`, both are only tested.
 
 **Only tested**
 - What the index finds for a word at each revision, and that this shard's own summary has its articles' true counts. Both are compared with a plain copy of the articles, through generated edits and sweeps.

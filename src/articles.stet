@@ -3,6 +3,7 @@
 import server/store
 import ./expression { Pattern }
 import ./summary { Builder, Summary }
+import ./word_queue { WordQueue, sorted_words }
 import ./words
 
 // The numbers in the protocol stop here, so that a client can hold them in a double.
@@ -26,24 +27,20 @@ pub type Length = Int where 0 <= it <= 1_000_000
 // change them. `until` is the first revision that doesn't have this version.
 data Version { words: Text, until: Int = no_end }
 
-// A version's `until`, as the inverted index has it. The store packs keys tightly only while
-// they're the same size, so this is as many bytes for an ended version as for a current one.
-// Otherwise a DELETE would take much more memory.
-fn wide(until: Int) -> Int { no_end + until }
-
-// `postings` is the inverted index. Its key is a word, the version's `until`, how often the version
-// has the word, and its length, which is all that a search needs, so a search reads no rows.
+// `postings` is the inverted index. Its key is a word, how often the version has the word, and its
+// length, which is all that a score needs. It leaves out `until`, so that a DELETE doesn't touch
+// it. Moving an entry for each word would take more memory than a full shard has.
 // `until` counts the current versions, and adds up their lengths.
-data VersionIndexes { postings: store.Index<(Text, Int, Int, Int)>, until: store.Index<Int> }
+data VersionIndexes { postings: store.Index<(Text, Int, Int)>, until: store.Index<Int> }
 
 VersionIndexes is store.Indexes<VersionKey, Version> {
   fn add_keys(edit self, _key: VersionKey, version: Version) {
     // Each of the version's words is indexed with its true count and length, and nothing else is.
-    claim every key: (Text, Int, Int, Int) {
-      (word, until, occurrences, length) = key
+    claim every key: (Text, Int, Int) {
+      (word, occurrences, length) = key
       is_true = occurrences == occurrences_in(version.words, word) > 0
         and length == length_of(version.words)
-      @postings.has(key) == (old @postings.has(key) or (is_true and until == wide(version.until)))
+      @postings.has(key) == (old @postings.has(key) or is_true)
     }
 
     claim every until: Int {
@@ -65,14 +62,12 @@ VersionIndexes is store.Indexes<VersionKey, Version> {
     }
 
     for word, count in counts {
-      invariant every key: (Text, Int, Int, Int) {
-        is_done = counts.get(key.0) == key.2 and not _rest.has(key.0)
-        @postings.has(key)
-          == (old @postings.has(key)
-            or (is_done and key.1 == wide(version.until) and key.3 == length))
+      invariant every key: (Text, Int, Int) {
+        is_done = counts.get(key.0) == key.1 and not _rest.has(key.0)
+        @postings.has(key) == (old @postings.has(key) or (is_done and key.2 == length))
       }
 
-      @postings.add((word, wide(version.until), count, length))
+      @postings.add((word, count, length))
     }
 
     @until.add_amount(version.until, length)
@@ -158,13 +153,32 @@ pub fn Articles.postings(self, word: Str, revision: Revision) -> List<Posting> {
   tested claim if @is_valid() { @are_postings(result, word, revision) }
 
   var postings = List<Posting>()
-  for row in @versions.all_by(it => it.postings).under(word).after((word, wide(revision))) {
-    (article, added) = row.key()
-    (_, _, occurrences, length) = row.walk_key()
-    if added <= revision { postings.push(Posting { article, occurrences, length }) }
-  }
-
+  @visit_postings(Pattern { word, is_prefix: false }, revision, posting => postings.push(posting))
   postings
+}
+
+// Calls `visit` for each of the pattern's words that an article had at that revision.
+fn Articles.visit_postings(self, pattern: Pattern, revision: Revision, visit: fn(Posting)) {
+  // The index has ended versions too. It's quicker to list those than to read each entry's row,
+  // unless there are more of them than entries.
+  ended = @versions.all_by(it => it.until).through(revision)
+  listed = if ended.count() <= @entry_count(pattern) { some(Set.of(ended.keys())) } else { none }
+
+  entries = @versions.all_by(it => it.postings)
+  word = pattern.word
+  rows = if pattern.is_prefix { entries.with_prefix(word) } else { entries.under(word) }
+  for row in rows {
+    (article, added) = row.key()
+    if added > revision { continue }
+    has_ended = if listed is some(keys) {
+      keys.has((article, added))
+    } else {
+      row.read(version => version.until <= revision)
+    }
+
+    (_, occurrences, length) = row.walk_key()
+    if not has_ended { visit(Posting { article, occurrences, length }) }
+  }
 }
 
 // The number of index entries for a pattern's words, over all versions. It doesn't read them.
@@ -188,15 +202,7 @@ pub fn Articles.candidates(self, patterns: Set<Pattern>, revision: Revision) -> 
 
   var found = Set<ArticleId>()
   for pattern in patterns {
-    if not pattern.is_prefix {
-      for posting in @postings(pattern.word, revision) { found.add(posting.article) }
-      continue
-    }
-
-    for row in @versions.all_by(it => it.postings).with_prefix(pattern.word) {
-      (article, added) = row.key()
-      if added <= revision and wide(revision) < row.walk_key().1 { found.add(article) }
-    }
+    @visit_postings(pattern, revision, posting => _ = found.add(posting.article))
   }
 
   found
@@ -220,17 +226,22 @@ pub fn Articles.text_at(self, article: ArticleId, revision: Revision) -> Text? {
   if revision < version.until { version.words } else { none }
 }
 
-// Describes the current revision. It reads one index entry for each word, and no rows.
+// Describes the current revision. It reads one index entry for each word, and the rows of the
+// ended versions, whose entries mustn't count.
 pub fn Articles.summarize(self) -> Summary {
   claim if succeeds { result.is_well_formed() }
 
-  var word = ""
+  ended = @versions
+    .all_by(it => it.until)
+    .before(no_end)
+    .map(row => row.read(version => sorted_words(version.words)))
+  var word = "", ended_words = WordQueue(ended)
   var builder =
     Builder(@versions.count_by(it => it.until, no_end), @versions.sum_by(it => it.until, no_end))
   loop {
     var later_words = @versions.all_by(it => it.postings).after(word)
     word = (later_words.next() else return builder.finish()).walk_key().0
-    count = @versions.all_by(it => it.postings).under((word, wide(no_end))).count()
+    count = @versions.all_by(it => it.postings).under(word).count() - ended_words.remove(word)
     if count > 0 { builder.add(word, count) }
   }
 }

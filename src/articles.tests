@@ -23,6 +23,16 @@ test "the articles can be read as they were at each revision" {
   expect articles.found("warfarin", 3) == ["7: 1 of 1"]
 }
 
+test "an ended version isn't found, whether few or many others have ended" {
+  var articles = Articles()
+  for article in [7, 8] { articles.put(article, "aspirin") }
+  for draft in 0..each(0, 5) { articles.put(9, "draft {draft}") }
+  articles.delete(7)
+
+  expect articles.found("aspirin", articles.revision - 1) == ["7: 1 of 1", "8: 1 of 1"]
+  expect articles.found("aspirin", articles.revision) == ["8: 1 of 1"]
+}
+
 test "every article is a candidate for a prefix that has most of the index" {
   var articles = Articles()
   articles.put(7, List.filled_by(100, at => "μ{at}").join(" "))

@@ -1,6 +1,5 @@
 // Carries out requests. A write gets its reply only once it's on disk, and a read sees only what's
 // on disk.
-import cores
 import error
 import tasks
 import server/listener
@@ -12,6 +11,7 @@ import ./protocol { Request }
 import ./refusal { Refusal }
 import ./room
 import ./search
+import ./snapshots
 import ./state { database, State }
 import ./statistics { Name, Source, Statistics }
 import ./stops
@@ -96,6 +96,7 @@ pub fn run(edit connection: listener.Connection, caller: Caller, request: Reques
         fail Refusal.full
       }
 
+      room.wait_to_change_index(text.words().count())
       change(state => {
         state.articles.put(article, text)
         "OK {state.articles.revision}"
@@ -130,18 +131,15 @@ pub fn run(edit connection: listener.Connection, caller: Caller, request: Reques
       "OK"
     })
     :search(query) => {
-      snapshot = database.state()
-      answer = cores.compute(() => search.answer(snapshot, query)) else fail Refusal.down
+      answer = snapshots.read(state => search.answer(state, query)) else fail Refusal.down
       protocol.format_answer(answer)
     }
     :find(query) => {
-      snapshot = database.state()
-      answer = cores.compute(() => strategy.find(snapshot, query)) else fail Refusal.down
+      answer = snapshots.read(state => strategy.find(state, query)) else fail Refusal.down
       protocol.format_answer(answer)
     }
     :count(name, text) => {
-      snapshot = database.state()
-      count = cores.compute(() => strategy.count(snapshot, name, text)) else fail Refusal.down
+      count = snapshots.read(state => strategy.count(state, name, text)) else fail Refusal.down
       "OK {count.fingerprint} {count.matches}"
     }
   }
@@ -149,18 +147,18 @@ pub fn run(edit connection: listener.Connection, caller: Caller, request: Reques
 
 // Summarizes this shard's articles, from a snapshot so that editors needn't wait.
 fn publish() -> Source {
-  snapshot = database.state()
-  source = Source { shard: snapshot.own_name(), number: snapshot.articles.revision }
-  if snapshot.statistics.newest_of(source.shard) == source { return source }
+  current = database.state().current_source()
+  if database.state().statistics.newest_of(current.shard) == current { return current }
 
-  summary = summarize(snapshot.articles)
+  (source, summary) = summarize()
   change(state => state.publish(source, summary))
 }
 
-fn summarize(articles: Articles) -> Frozen<Summary> {
-  claim if succeeds { result.is_well_formed() }
+fn summarize() -> (Source, Frozen<Summary>) {
+  claim if succeeds { result.1.is_well_formed() }
 
-  cores.compute(() => Frozen.of(articles.summarize())) else fail Refusal.down
+  snapshots.read(state => (state.current_source(), Frozen.of(state.articles.summarize())))
+    else fail Refusal.down
 }
 
 fn list_shards(statistics: Statistics) -> Text {

@@ -17,6 +17,7 @@ import ./commands
 import ./peers { Peers }
 import ./room { Peak, PeakVersions }
 import ./search
+import ./snapshots { HeldSnapshots, Snapshots }
 import ./state { database }
 import ./statistics { Name, Statistics }
 import ./strategy
@@ -84,7 +85,9 @@ fn main() {
   options = cli.read<Options>("shard")
   tokens = access.tokens_from_env()
   recipients = read_peers(options.peer)
-  with saved_state.Store = database.open_in(options.data.path()), Peak = PeakVersions {} {
+  with saved_state.Store = database.open_in(options.data.path()),
+      Peak = PeakVersions {},
+      Snapshots = HeldSnapshots {} {
     claim_data(options.name)
     database.upkeep().run(() => serve(options.listen, tokens, recipients))
   }

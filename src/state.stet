@@ -49,6 +49,11 @@ pub fn State.set_name(edit self, name: Name) {
 
 pub fn State.own_name(self) -> Name { @name else panic("main names the shard before it serves") }
 
+// What a summary of the articles would be called now.
+pub fn State.current_source(self) -> Source {
+  Source { shard: @own_name(), number: @articles.revision }
+}
+
 // The newest summary that this shard has published.
 pub fn State.own_summary(self) -> (Source, Frozen<Summary>)? {
   source = try @statistics.newest_of(@own_name())

@@ -1,10 +1,10 @@
 // Removes the old versions of articles that no edition can see any more.
-import cores
 import tasks
 import server/rules
 import server/store
 import ./articles { Articles, VersionKey }
 import ./room { Peak }
+import ./snapshots
 import ./state { database }
 
 // Other writers wait for a batch, and until it's saved it takes memory for each row that it
@@ -31,6 +31,7 @@ fn sweep() {
   batches = plan_sweep() else return
   Peak.note(database.state().articles.version_count())
   for batch in batches {
+    room.wait_to_change_index(batch_rows)
     database.change(rules.no_caller(), (state, _) => {
       state.articles.remove_unneeded(batch, state.published_revisions())
     })
@@ -40,8 +41,7 @@ fn sweep() {
 // A version that isn't needed never will be again, so the list can come from a snapshot. That has
 // to be let go before they're removed, since it keeps them all in memory.
 fn plan_sweep() -> List<List<VersionKey>>? {
-  snapshot = database.state()
-  cores.compute(() => {
+  snapshots.read(snapshot => {
     unneeded = snapshot.articles.unneeded_versions(snapshot.published_revisions())
     in_batches(snapshot.articles, unneeded)
   })

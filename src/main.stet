@@ -15,7 +15,7 @@ import ./access
 import ./articles { Articles }
 import ./commands
 import ./peers { Peers }
-import ./room { Peak, PeakVersions }
+import ./room { Sweeps, SweptVersions }
 import ./search
 import ./snapshots { HeldSnapshots, Snapshots }
 import ./state { database }
@@ -86,7 +86,7 @@ fn main() {
   tokens = access.tokens_from_env()
   recipients = read_peers(options.peer)
   with saved_state.Store = database.open_in(options.data.path()),
-      Peak = PeakVersions {},
+      Sweeps = SweptVersions {},
       Snapshots = HeldSnapshots {} {
     claim_data(options.name)
     database.upkeep().run(() => serve(options.listen, tokens, recipients))

@@ -3,7 +3,7 @@ import tasks
 import server/rules
 import server/store
 import ./articles { Articles, VersionKey }
-import ./room { Peak }
+import ./room { Sweeps }
 import ./snapshots
 import ./state { database }
 
@@ -29,7 +29,7 @@ pub fn run() {
 
 fn sweep() {
   batches = plan_sweep() else return
-  Peak.note(database.state().articles.version_count())
+  Sweeps.note(database.state().articles.version_count(), removed: batches.sum(batch => batch.size))
   for batch in batches {
     room.wait_to_change_index(batch_rows)
     database.change(rules.no_caller(), (state, _) => {

@@ -4,7 +4,7 @@ import tasks
 import server/rules
 import server/saved_state
 import server/scenarios { stored_rows, write_bytes }
-import ./room { Peak, PeakVersions }
+import ./room { Sweeps, SweptVersions }
 import ./state { database }
 
 with scenarios
@@ -13,7 +13,7 @@ const sign_in = "AUTH editor the-secret-token-of-ed\n"
 
 fn serve_within(memory: Int, has_huge_replies: Bool) {
   tokens = access.tokens_from_env()
-  with saved_state.Store = database.open_in("data"), Peak = PeakVersions {} {
+  with saved_state.Store = database.open_in("data"), Sweeps = SweptVersions {} {
     database.change(rules.no_caller(), (state, _) => state.set_name("here"))
     _ = listener.serve(
       "127.0.0.1",

@@ -1,4 +1,5 @@
 // These tests run the real main on a simulated network, disk and clock.
+import runtime
 import tasks
 import server/scenarios {
   checkpoint, close, listen_at, power_loss, set_disk_fault, start, start_command, stored_rows, wait,
@@ -142,6 +143,31 @@ test "an edit that can't be saved isn't confirmed" {
     expect editor("PUT 7 aspirin") == "ERR full"
     set_disk_fault(:ok)
     expect editor("PUT 8 aspirin") == "OK 1"
+  })
+}
+
+type Drug = aspirin | warfarin
+type Abstract = List<Drug> where it.size <= 2
+type Abstracts = List<Abstract> where it.size <= 4
+
+fn text_of(drugs: Abstract, separator: Str) -> Text { drugs.map(drug => drug.name).join(separator) }
+
+test "a full shard confirms a PUT just when the article already has those words" (
+  held: Abstracts,
+  sent: Abstracts,
+) {
+  with_shard(() => {
+    for at, text in held {
+      expect editor("PUT {at + 1} {text_of(text, " ")}.") == "OK {at + 1}"
+    }
+
+    runtime.simulate_memory_shortage(true)
+    for at, text in sent {
+      reply = editor("PUT {at + 1} {text_of(text, ", ").upper_ascii()}.")
+      expect reply == if held.get(at) == text { "OK {held.size}" } else { "ERR full" }
+    }
+
+    expect stored_rows("articles.versions").size == held.size
   })
 }
 

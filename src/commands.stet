@@ -92,13 +92,13 @@ pub fn run(edit connection: listener.Connection, caller: Caller, request: Reques
 
   match request {
     :put(article, text) => {
-      if not room.has_room_for_article(database.state().articles.version_count()) {
-        fail Refusal.full
-      }
-
-      room.wait_to_change_index(text.words().count())
+      has_room = room.has_room_for_article(database.state().articles.version_count())
+      if has_room { room.wait_to_change_index(text.words().count()) }
       change(state => {
+        // An article that already has these words needs no room. Failing undoes the edit.
+        before = state.articles.revision
         state.articles.put(article, text)
+        if not has_room and state.articles.revision != before { fail Refusal.full }
         "OK {state.articles.revision}"
       })
     }

@@ -672,6 +672,75 @@ test "a bad expression is refused, and leaves the connection open" {
   })
 }
 
+// ## Pasted strategies
+
+// The shard a, with seven articles in the edition e.
+fn with_pasted(scenario: fn()) {
+  with_shard_a(() => {
+    texts = [
+      "Aspirin and warfarin",
+      "Tumour growth in mice",
+      "Tumours of rats",
+      "Tumor uptake of [18F]FDG",
+      "S. aureus 1:2 in CD4+ cells",
+      "\u{2206}F508 carriers",
+      "\u{394}F508 carriers",
+    ]
+
+    for at, text in texts { expect editor("PUT {at + 1} {text}") == "OK {at + 1}" }
+    expect coordinator("PUBLISH") == "OK a:7"
+    expect edition("e a:7") == "4e6028e241bfacb87250c8043ab23dc0"
+    scenario()
+  })
+}
+
+// They're all sent on one connection, to FIND and to COUNT.
+fn expect_bad_queries(texts: [Str]) {
+  expect send("cora", "AUTH coordinator {token_of("cora")}") == "OK cora"
+  for text in texts {
+    expect send("cora", "FIND e 9 - {text}\nCOUNT e {text}") == "ERR bad_query\nERR bad_query"
+  }
+}
+
+test "other databases' syntax is refused" {
+  with_pasted(() => {
+    expect_bad_queries([
+      "tumo* NOT mice[tiab]",
+      "aspirin.ti,ab.",
+      "aspirin:ti,ab",
+      "Aspirin/",
+      "tumo?r",
+      `"tumo?r growth"`,
+      "tumour$",
+      "tumour＊",
+      "#1 AND #2",
+      "tumo* AND -mice",
+      "[18F]FDG",
+      "1:2",
+    ])
+  })
+}
+
+test "other punctuation is still read as the end of a word, and all of it is in SEARCH" {
+  with_pasted(() => {
+    answers: List<(List<Text>, Text)> = [
+      ([`tumo* NOT mice`], "3=1816915597, 4=1466331576"),
+      ([`"[18F]FDG"`, `18F-FDG`], "4=2932663152"),
+      ([`"S. aureus"`, `S.aureus`, `"1:2"`], "5=2458317122"),
+      ([`CD4+`, `CD4-`], "5=1229158561"),
+      ([`"-mice"`], "2=1622905965"),
+      ([`deltaF508`], "7=2063608878"),
+      ([`deltaF508 OR F508`], "6=2063608878, 7=2063608878"),
+    ]
+
+    for (texts, matches) in answers {
+      for text in texts { expect found("e", text) == matches }
+    }
+
+    expect search("e", 10, "-", "tumour$ mice[tiab]").matches == ["2 3245811930"]
+  })
+}
+
 // ## Greek letters
 
 // The shard a, with eight articles in the edition e.

@@ -53,6 +53,7 @@ def check_answers(editions):
         found = coordinator.read_all(edition, "Senior-Løk*", "FIND")
         assert [(article, -score) for score, article in found] == FOUND[edition], (edition, found)
         assert coordinator.ok(f"COUNT {edition} Senior-Løk*")[1] == f"{len(found)}"
+        assert coordinator.ask(f"FIND {edition} 9 - loken[tiab]") == ["ERR", "bad_query"]
 
     assert coordinator.ok("EDITION e a:4") == [FINGERPRINT]
     assert coordinator.listing("SEARCH e 1 - 10⁶")[0] == [FINGERPRINT, "633354931", POSITION]

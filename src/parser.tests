@@ -58,3 +58,30 @@ test "an expression's canonical text reads back as that expression" {
     expect parse(expression.canonical_text(), :v2) == :group(:any_of, [expression])
   }
 }
+
+// Each place in a term, and the signs that some database gives a meaning there, outside quotes.
+const meaningful_signs: List<(Text, Text)> = [("_ab", "[]:-"), ("a_b", "[]:"), ("ab_", "[]:./")]
+
+test "a sign is refused wherever another database gives it a meaning, and otherwise ends a word" {
+  splitting = each(Splitting.all)
+  for sign in `!#$%&'+,-./:;<=>?@[\]^_{|}~＊−–’`.chars {
+    for (shape, signs) in meaningful_signs {
+      for context in ["_", "(_)", "x* NOT _", `(_ OR "y")AND z`] {
+        term = shape.replace("_", "{sign}")
+        plain = parse(context.replace("_", "\"{shape.replace("_", " ")}\""), splitting)
+        is_never_allowed = "?$#＊".contains("{sign}")
+        for (written, is_refused) in [
+          (copy term, is_never_allowed or signs.contains("{sign}")),
+          ("\"{term}\"", is_never_allowed),
+        ] {
+          text = context.replace("_", written)
+          if is_refused {
+            expect parse(text, splitting) fails :bad_query
+          } else {
+            expect parse(text, splitting) == plain
+          }
+        }
+      }
+    }
+  }
+}

@@ -12,6 +12,7 @@ type Token = term(Term) | operator(Operator) | open | close | end
 type Parser { rest: Str, splitting: Splitting, terms: Size = 0 }
 
 pub fn parse(text: Str, splitting: Splitting) -> Expression {
+  if text.chars.any(is_foreign_sign) { fail Refusal.bad_query }
   var parser = Parser { rest: text, splitting }
   parser.read_group(0)
 }
@@ -46,6 +47,7 @@ fn Parser.read_token(edit self) -> Token {
     return :operator(operator)
   }
 
+  if is_foreign_term(run) { fail Refusal.bad_query }
   if not run.is_empty() { return @add_term(run) }
   delimiter = @read_char() else return :end
   if delimiter == '(' { return :open }
@@ -54,6 +56,18 @@ fn Parser.read_token(edit self) -> Token {
   quoted = @read_while(c => not is_quote(c))
   if @read_char() is none { fail Refusal.bad_query }
   @add_term(quoted)
+}
+
+// Other databases have these for wildcards and line numbers. Dropping one would give a wrong count.
+fn is_foreign_sign(c: Char) -> Bool { c is '?' | '$' | '#' | '＊' }
+
+// Whether an unquoted term looks like a field (`mice[tiab]`, `mice:ti`, `mice.ti.`), an exclusion
+// (`-mice`) or a subject heading (`Mice/`).
+fn is_foreign_term(run: Str) -> Bool {
+  run.chars.any(c => c is '[' | ']' | ':')
+    or run.starts_with("-")
+    or run.ends_with(".")
+    or run.ends_with("/")
 }
 
 fn is_quote(c: Char) -> Bool { c is '"' | '“' | '”' }

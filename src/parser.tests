@@ -36,7 +36,20 @@ test "anything else is refused" {
     "OR",
   ]
   bad_pairs = ["", "(a", "a)", "(a))", "()", `"a b`, `a"`, `"a" OR "`]
-  bad_terms = [`""`, "a OR ?", "*", "*a", "a*b", "a**", "a*,", "a*-b", `"a b"*`, `"a *"`, `"a -*"`]
+  bad_terms = [
+    `""`,
+    "a OR ?",
+    "a OR ,",
+    "*",
+    "*a",
+    "a*b",
+    "a**",
+    "a*,",
+    "a*-b",
+    `"a b"*`,
+    `"a *"`,
+    `"a -*"`,
+  ]
   for text in bad_operators[..] + bad_pairs + bad_terms { expect parsed(text) fails :bad_query }
 }
 

@@ -15,7 +15,7 @@ pub table Refusal | closes_connection: Bool {
   in_use          | false  // An edition has a summary from that shard.
   too_many        | false  // An edition has to be dropped first.
   no_edition      | false  // It was never made, or it has been dropped.
-  bad_query       | false  // An expression is malformed, or has too many terms or nested parentheses.
+  bad_query       | false  // An expression is malformed, too large, or in another database's syntax.
   wrong_position  | false  // The position came from other statistics, or another query.
   full            | true  // There's no room, and nothing was changed.
   down            | true  // The request couldn't be finished. A write may or may not have been saved.

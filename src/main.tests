@@ -741,6 +741,31 @@ test "other punctuation is still read as the end of a word, and all of it is in 
   })
 }
 
+test "an invisible character in an expression is skipped" {
+  with_pasted(() => {
+    for text in [
+      "\u{feff}(aspirin OR warfarin)",
+      "aspirin OR\u{2060} warfarin",
+      "aspirin \u{200d} OR warfarin",
+      "\u{feff}\"aspirin and\"",
+    ] {
+      expect found("e", text) == "1=3633831194"
+    }
+
+    for text in ["aspir*\u{2060}", "(aspirin)\u{200c}"] {
+      expect found("e", text) == "1=1816915597"
+    }
+
+    expect_bad_queries(["\u{feff}-mice", "\u{feff}"])
+
+    position = "3:1816915597:a63af547800d57d0ba81d7ebcc02a2f4"
+    expect read_page("FIND e 1 - tumo*").position == position
+    for text in ["tumo*", "tumo*\u{2060}"] {
+      expect read_page("FIND e 9 {position} {text}").matches == ["2 1622905965", "4 1466331576"]
+    }
+  })
+}
+
 // ## Greek letters
 
 // The shard a, with eight articles in the edition e.

@@ -55,6 +55,10 @@ def check_answers(editions):
         assert coordinator.ok(f"COUNT {edition} Senior-Løk*")[1] == f"{len(found)}"
         assert coordinator.ask(f"FIND {edition} 9 - loken[tiab]") == ["ERR", "bad_query"]
 
+    # In that release, an invisible character ended a word.
+    assert coordinator.read_all("e", "senior\u2060loken", "FIND") == [(-1958759260, 2)]
+    assert coordinator.ask("FIND e 9 - \ufeff(loken)") == ["ERR", "bad_query"]
+
     assert coordinator.ok("EDITION e a:4") == [FINGERPRINT]
     assert coordinator.listing("SEARCH e 1 - 10⁶")[0] == [FINGERPRINT, "633354931", POSITION]
     assert coordinator.listing(f"SEARCH e 1 {POSITION} 10⁶")[1] == [["3", "633354931"]]

@@ -98,3 +98,25 @@ test "a sign is refused wherever another database gives it a meaning, and otherw
     }
   }
 }
+
+// It's none if the text is refused.
+fn reading(text: Str, splitting: Splitting) -> Expression? {
+  some(parse(text, splitting)) catch _ { none }
+}
+
+test "an invisible character changes nothing, but is punctuation in the earliest editions" {
+  invisible = each("\u{200c}", "\u{200d}", "\u{2060}", "\u{feff}")
+  for number in 0..pieces.size.pow(3) {
+    parts = List.filled_by(3, at => pieces[number / pieces.size.pow(at) % pieces.size])
+    for text in [parts.join(""), "-{parts.join("")}", "{parts.join("")}."] {
+      for at in 0..=text.size {
+        before = text.slice(0, at) else continue
+        marked = "{before}{invisible}{text[at..]}"
+        for splitting in Splitting.all {
+          meant = if splitting is :v1 { "{before},{text[at..]}" } else { copy text }
+          expect reading(marked, splitting) == reading(meant, splitting)
+        }
+      }
+    }
+  }
+}

@@ -50,7 +50,7 @@ fn normalized(text: Str, splitting: Splitting) -> Text {
 fn respaced(text: Str) -> Text {
   var spaced = "", follows_digit = false
   for c in text.chars {
-    if c is '\u{200c}' | '\u{200d}' | '\u{2060}' | '\u{feff}' { continue }
+    if is_invisible(c) { continue }
     if follows_digit and is_superscript_or_fraction(c) { spaced.push(' ') }
     spaced.push_char(if c is '™' | '℠' | 'Ⓡ' | '🅪' | '🅫' | '🅬' { ' ' } else { c })
     follows_digit = c is '0'..='9'
@@ -58,6 +58,19 @@ fn respaced(text: Str) -> Text {
 
   spaced
 }
+
+// Drops the invisible joiners, unless this splitting has them end a word.
+pub fn without_skipped(text: Str, splitting: Splitting) -> Text {
+  if splitting is :v1 { return text }
+  var kept = ""
+  for c in text.chars {
+    if not is_invisible(c) { kept.push_char(c) }
+  }
+
+  kept
+}
+
+fn is_invisible(c: Char) -> Bool { c is '\u{200c}' | '\u{200d}' | '\u{2060}' | '\u{feff}' }
 
 fn is_superscript_or_fraction(c: Char) -> Bool {
   c is '⁰' | '¹' | '²' | '³' | '⁴'..='⁹' | '¼' | '½' | '¾' | '\u{2150}'..='\u{215f}' | '\u{2189}'

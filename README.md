@@ -78,12 +78,17 @@ A request is a line of UTF-8, of up to 64 KiB. The first is `AUTH role token`, w
 | coordinator | `FORGET shard` | `OK` | Forgets a peer that no edition uses, so that it can retire or start its numbers again |
 
 **To coordinate,** send `PUBLISH` to every shard, and then the same `EDITION` to each. After `ERR not_received`, wait and try again. After `ERR stale`, somebody has published since, so start over with a new name. Merge only the pages, and add up only the counts, that have the same fingerprint.
+- **Give each shard its own position.** A position marks a place in the merged order, so a shard accepts another's, and then leaves out its own matches before that place.
+- **Don't move articles while the shards are being published.** One that's moved between two shards' `PUBLISH`es may be missed by the edition, or counted twice.
+
+**Editors must remove markup and line breaks from an abstract.** Tags and entities are read as words, so `CO2` misses `CO<sub>2</sub>`. A line break ends the request, so only the first line is saved.
 
 A word has no case or accents, so `loken` finds "Løken" and `GIESSEN` finds "Gießen", and "10⁶" is the words `10` and `6`. NOTES.md has the whole rule. **A footnote mark joins its word,** since it can't be told from the ² of "Ca²⁺". So "aspirin¹" is `aspirin1`, and `aspirin` doesn't find it.
 
-A Greek letter is read as its English name, so `TNF-alpha` and `TNF-α` each find both spellings. There are two limits:
+A Greek letter is read as its English name, so `TNF-alpha` and `TNF-α` each find both spellings. There are three limits:
 - **μ stays as it is,** since it usually means micro, and "µg" mustn't become `mug`. So `mu-opioid` doesn't find "μ-opioid". Search for `mu-opioid OR μ-opioid`.
 - **The name stays within the letter's word,** so "NF-κB" is `nf` and `kappab`. `NF-kappa` and `NF-kappaB` differ: the first finds "NF-kappa B", and the second finds "NF-κB". `NF-kappa*` finds both.
+- **A character that only looks like a Greek letter isn't read as one.** `deltaF508` misses "∆F508" (U+2206, which is no part of a word), `TNF-alpha` misses "TNF-ɑ" (U+0251), and `TGF-beta1` misses "TGF-ß1". Search for `deltaF508 OR F508`, `TNF-alpha OR TNF-ɑ` and `TGF-beta1 OR TGF-ß1`.
 
 In `SEARCH`, an article matches if it has any of the query's words. Its score is BM25 (k1 = 1.2, b = 0.75) in whole billionths. Matches come by falling score, and then by rising article number. `bound` is the score of the best match that's left, and it and `position` are `-` if there's none. So a merged match is in its final place once it scores above every shard's bound.
 

@@ -837,6 +837,21 @@ test "an article is saved with its Greek letters' names, up to a word's 200 byte
   })
 }
 
+test "a look-alike of a Greek letter is missed, but README.md's queries find it" {
+  with_shard_a(() => {
+    (text, usual, other) = each(
+      ("\u{2206}F508", "deltaF508", "F508"),
+      ("TNF-\u{251}", "TNF-alpha", "TNF-\u{251}"),
+      ("TGF-ß1", "TGF-beta1", "TGF-ß1"),
+    )
+    expect editor("PUT 1 {text}\nPUT 2 {usual}") == "OK 1\nOK 2"
+    expect coordinator("PUBLISH") == "OK a:2"
+    fingerprint = edition("e a:2")
+    expect coordinator("COUNT e {usual}\nCOUNT e {usual} OR {other}")
+      == "OK {fingerprint} 1\nOK {fingerprint} 2"
+  })
+}
+
 // ## Old versions
 
 fn stored_versions() -> Size {

@@ -47,7 +47,7 @@ OK 577c8b7c975da497a6ba36638c9cdd9a 1
 
 ## Upgrading
 Earlier releases split some text into other words. Their data still opens, and its articles keep the words that they were saved with until they're sent again.
-- **Send an article again if it has any of these,** and then `PUBLISH` and make a new edition. Until then a new edition misses it by those words, even if the query spells them as the article does. A `PUT` makes a new revision only if the words differ, so it's safe to send every article.
+- **Send an article again if it has any of these,** and then `PUBLISH` and make a new edition. Until then a new edition misses it by those words, even if the query spells them as the article does. A `PUT` makes a new revision only if the words differ, so it's safe to send every article. One whose words are the same gets `OK` even from a full shard.
   - a Greek letter from α to ω other than μ, in either case, with any accent, or as a sign such as ϰ, 𝛂 or the ohm sign, if any earlier release saved it
   - any of the following, if the first or second release saved it:
     - ø, ł, đ, ð, ħ, ı, ß, æ, œ or þ, in either case, with any accent, or as a sign such as ℏ
@@ -55,7 +55,7 @@ Earlier releases split some text into other words. Their data still opens, and i
     - a superscript digit or a fraction sign straight after one of 0 to 9, as in `10⁶` or `2½`
     - Ⓡ, 🅪, 🅫 or 🅬
   - ™ or ℠, if the first release saved it, which read `Keytruda™` as `keytrudatm`
-- **An edition that's already saved keeps its fingerprint, its positions and its answers,** since it goes on splitting queries as its own release did. So there `TNF-alpha` still misses "TNF-α", and in one from the first or second release, `loken` misses "Løken". The exception is a query with ™ or ℠ in an edition from the first release, where `Keytruda™` now means `keytruda`.
+- **An edition that's already saved keeps its fingerprint, its positions and its answers,** since it goes on splitting queries as its own release did. So there `TNF-alpha` still misses "TNF-α", and in one from the first or second release, `loken` misses "Løken". There are three exceptions. In an edition from the first release, `Keytruda™` now means `keytruda`. Every edition refuses [other databases' syntax](#search-strategies). And one from after the second release skips invisible characters anywhere in an expression.
 - **Upgrade every shard before you make the next edition.** A new edition never has a fingerprint that an earlier release would give, so their pages can't be merged. Summaries still pass between them.
 - **Take a backup if you may go back.** An earlier release refuses a data folder once a new edition has been saved in it.
 
@@ -105,7 +105,13 @@ In `SEARCH`, an article matches if it has any of the query's words. Its score is
 | `a NOT b NOT c` | the first, and none of the others |
 | `(a OR b) AND c` | either of the first two, and the third. Mixing operators always needs parentheses |
 
-A term is the text between two double quotes, or a run without quotes, parentheses or white space, and it's split into words in its edition's way. A `*` may end any of the parts that white space separates. An operator has to be unquoted and in capitals. There may be 1,000 terms, and parentheses 32 deep. Anything else, such as `aspirin trial`, `NOT mice` or `tum*r`, gets `ERR bad_query`, which leaves the connection open.
+A term is the text between two double quotes, or a run without quotes, parentheses or white space, and it's split into words in its edition's way. A `*` may end any of the parts that white space separates. An operator has to be unquoted and in capitals. There may be 1,000 terms, and parentheses 32 deep. Anything else, such as `aspirin trial`, `NOT mice` or `tum*r`, gets `ERR bad_query`, which leaves the connection open. U+200C, U+200D, U+2060 and U+FEFF are skipped before any of these rules apply, except in an edition from the first or second release, where they end a word.
+
+**Other databases' syntax gets `ERR bad_query`,** in every edition, if:
+- the expression has `?`, `$`, `#` or `＊` (U+FF0A) anywhere, even between quotes, as in `tumo?r` or `#1 AND #2`
+- an unquoted term has `[`, `]` or `:`, begins with `-`, or ends with `.` or `/`, as in `mice[tiab]`, `-mice` or `Aspirin/`
+
+So `"[18F]FDG"` and `"1:2"` need their quotes. **Other foreign syntax is still read as words,** with no warning, so `mice.tw` is the phrase `"mice tw"`. `SEARCH` has no syntax, and reads everything as words.
 
 A match's score adds up the distinct words and prefixes of the terms that aren't within the right side of any `NOT`, whether or not their own term matched. A word adds what it does in `SEARCH`. A prefix scores as one word, which occurs wherever any of its words does, and is as rare as the commonest of them over the edition's shards. `tumour` and `tumour*` both add.
 
@@ -114,7 +120,7 @@ A position from `FIND` works only in `FIND`, with the same fingerprint and expre
 ### After `ERR full`
 The shard is short of memory, disk or connections. The request changed nothing, the connection is closed, and no request that followed it there was run. Other requests may have been using the room, so connect again and retry after a pause. If that fails too, don't keep trying, but make room:
 1. **`DROP` the editions that you don't need.** Each keeps its summaries and its old articles in memory. This is the usual cure for a `PUBLISH`, `EDITION`, `SUMMARY`, `SEARCH`, `FIND` or `COUNT`, and needs no restart.
-2. **For a `PUT`, delete articles** or move them to another shard. Their room is freed after the next `PUBLISH`, once no edition has them.
+2. **For a `PUT`, delete articles** or move them to another shard. Their room is freed after the next `PUBLISH`, once no edition has them. Delete up to a quarter at a time, and allow a while for them to be removed, or longer if the shard is being searched.
 3. **Otherwise free some disk if that's full, or restart with a higher `STET_MEMORY`.** The shard may have too many different words to summarize, or too many matches to rank. If you've just deleted most of its articles, the restart alone may do.
 
 A request that runs out of memory when its change may already have been saved gets `ERR down`.
@@ -155,14 +161,15 @@ The main proofs are in [src/proofs/answers.stet](src/proofs/answers.stet) and [s
 - What the index finds for a word at each revision, and that this shard's own summary has its articles' true counts. Both are compared with a plain copy of the articles, through generated edits and sweeps.
 - The whole path. Two real shards, with generated edits, moves, queries, expressions and crashes, give exactly the scores of one that holds everything, and agree with a plain model of matching and BM25.
 - Confirmed writes survive crashes, power failures and a full disk, and callers who act at once don't disturb each other.
-- A shard that's full of ordinary abstracts can still search and publish, and takes new articles in place of deleted ones. NOTES.md says where that stops.
+- A shard that's full of ordinary abstracts can still search and publish, and confirms a `PUT` that changes nothing. With no edition kept, it publishes and takes new articles after up to a quarter are deleted, whether or not it was restarted or searched, and publishes once it's filled again. That's tested from 64M to 256M, and NOTES.md says where it stops.
 - A request that runs out of memory gets a reply, and after `ERR full` nothing has changed, even when many callers crowd the shard at once.
 - A position is refused for other words, another expression or another fingerprint, and doesn't pass between `SEARCH` and `FIND`.
 - A name is found, and scores the same, whether it's followed by a trademark sign or a space, and whether or not it's spelled plainly. In a new edition, an article that this release saved is found, counted and scored the same, whether it or the query has a Greek letter other than μ, or its name. Every character that Upgrading doesn't list is split as in the first release.
+- Other databases' syntax is refused, and invisible characters are skipped, as Search strategies says.
 - Editions that earlier releases saved keep their answers, as Upgrading says, and a summary may still have their articles' words.
 - Splitting words, parsing the rest of a request, which summaries are refused, delivering them to peers, and freeing old versions.
 
 ## Size
 The index is in memory. On four cores, a shard with 200,000 abstracts of 200 words took 1.5 GB and 23 s to start. It loaded 700 abstracts a second, and two shards published and exchanged summaries in 3 s. A search scores every match, which took 15 ms for two ordinary words, 0.3 s with a word that every abstract has, and about 6 s with a whole abstract as the query. NOTES.md lists the limits.
 
-`FIND` and `COUNT` add nothing to the index, and read each article that could match once for each page or count. With 50,000 abstracts, that took 40 ms for three ordinary words joined by `AND`, and 0.1 s by `OR`, which is ten times what `SEARCH` takes. A prefix of nearly every word took 0.4 s, and 1,000 common words, prefixes or three-word phrases took 0.6 to 3 s. The slowest that was tried, 250 phrases of 75 very wide prefixes, took 30 s. Other requests are served meanwhile.
+`FIND` and `COUNT` add nothing to the index, and read each article that could match once for each page or count. With 50,000 abstracts, that took 40 ms for three ordinary words joined by `AND`, and 0.1 s by `OR`, which is ten times what `SEARCH` takes. A prefix of nearly every word took 0.4 s, and 1,000 common words, prefixes or three-word phrases took 0.6 to 3 s. The slowest that was tried, 250 phrases of 75 very wide prefixes, took 30 s. Other requests are served meanwhile, though on a full shard a `PUT` may wait for them.

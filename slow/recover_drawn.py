@@ -31,8 +31,9 @@ def run_round(shard, rng):
         shard.restart()
 
     held, count = sorted(shard.held), int(len(shard.held) * share)
+    scattered = random.Random(rng.random()).sample(held, count)
     with maybe_searched("deleting"):
-        shard.delete(rng.choice([held[:count], held[-count:], rng.sample(held, count)]))
+        shard.delete(rng.choice([held[:count], held[-count:], scattered]))
     with maybe_searched("sweeping"):
         shard.publish()
         time.sleep(5)

@@ -51,7 +51,7 @@ None.
 - A shard checks every 30 s that each peer has its newest summary, and sends it again if not.
 - A data folder keeps the name that it was first started with. If a shard loses its data or goes back to a backup, its peers refuse its reused numbers until they're told to FORGET it.
 - A PUT that would change anything gets `ERR full` once 45% of the memory limit (`STET_MEMORY`) is in use. A deleted or replaced article is removed after the next PUBLISH, once no edition has it. Until the shard restarts, another may then take its place, unless 60% less 5 MiB is in use. For a third as many as were removed, that's the whole 60%.
-- From 45%, a PUT and the removal of old articles wait for any search or PUBLISH that began more than a few changes earlier. That's about 15 ordinary abstracts for each 256M of the limit. So a full shard that's searched without a pause is slow to refill.
+- From 45%, a PUT and the removal of old articles wait for any search or PUBLISH that began more than a few changes earlier. That's about a dozen ordinary abstracts for each 256M of the limit. So a full shard that's searched without a pause is slow to refill.
 - Nothing limits what takes the rest of the memory. Editions and peers' summaries can, and then deleting may make no room. So can the program's own code, if the limit is under 64M. If the articles' words are evenly spread over the index, deleting only some may make no room.
 - From three quarters of the limit, whatever adds data gets `ERR full`, even PUBLISH. A PUBLISH, SEARCH, FIND or COUNT that doesn't fit gets it at any level, and a PUBLISH needs room for several copies of its summary. Any other request that's stopped for memory gets `ERR full` if nothing changed, or `ERR down` if something may have.
 - A connection is closed after five idle minutes, or if a request takes over two minutes to arrive.

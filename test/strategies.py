@@ -67,6 +67,8 @@ def check_long_terms():
     check("the most prefixes", coordinator, '"' + "* ".join(letters) + '"', [2])
     check("a phrase that nearly matches everywhere", coordinator, f'"{run}a"', [])
     check("a phrase of the longest Greek words", coordinator, greek, [4])
+    invisible = "\u2060" * (MAX_EXPRESSION // 9)
+    check("the most invisible characters", coordinator, f"{invisible}(b{invisible}*){invisible}", [3])
 
 
 def check_largest_summary():

@@ -12,7 +12,7 @@ import sys
 import time
 from concurrent.futures import ThreadPoolExecutor
 
-from shards import PORTS, Client, abstract, start, token_of
+from shards import PORTS, Client, abstract, articles_of, start, token_of
 
 SEED = int(sys.argv[1]) if len(sys.argv) > 1 else 0
 ARTICLES = 3000
@@ -146,7 +146,7 @@ def check_articles(may_be_held):
     coordinator = Client("north", "coordinator")
     coordinator.ok("DROP first")
     coordinator.ok(f"EDITION last {coordinator.ok('PUBLISH')[0]}")
-    held = {article for _, article in coordinator.read_all("last", "the")}
+    held = set(articles_of(coordinator.read_all("last", "the")))
     for article, allowed in may_be_held.items():
         assert (article in held) in allowed, article
 

@@ -5,7 +5,7 @@ import random
 import time
 from concurrent.futures import ThreadPoolExecutor
 
-from shards import Client, abstract, shard_with
+from shards import Client, abstract, articles_of, shard_with
 
 
 def in_parallel(editors, work):
@@ -57,7 +57,7 @@ def check_refill(memory, text_of, shares, editors):
 
             make_edition("e")
             coordinator = Client("north", "coordinator")
-            assert {article for _, article in coordinator.read_all("e", "the")} == set(held[deleted:])
+            assert articles_of(coordinator.read_all("e", "the")) == sorted(held[deleted:])
             coordinator.ok("DROP e")
 
         added, deadline = 0, time.monotonic() + 120

@@ -11,7 +11,7 @@ import time
 from concurrent.futures import ThreadPoolExecutor
 from pathlib import Path
 
-from shards import PORTS, Client, abstract, start
+from shards import PORTS, Client, abstract, articles_of, is_ranking, start
 
 ARTICLES = int(sys.argv[1]) if len(sys.argv) > 1 else 3000
 EDITORS = 20
@@ -59,9 +59,9 @@ def check_paging(shards):
 
     query = "the word9 word400"
     ranking = north.read_all("first", query)
-    assert ranking == sorted(ranking)
-    assert sorted(article for _, article in ranking) == list(held["north"])
-    assert [article for _, article in set(ranking) & set(south.read_all("first", query))] == [ARTICLES]
+    assert is_ranking(ranking)
+    assert articles_of(ranking) == list(held["north"])
+    assert articles_of(set(ranking) & set(south.read_all("first", query))) == [ARTICLES]
 
     editor = Client("north", "editor")
     for article in range(1, 200):
@@ -119,8 +119,8 @@ def check_old_data(shards):
 
     def check_old_edition():
         for query in ["keytruda", "Keytruda™"]:
-            assert coordinator.read_all("e", query) == [(-470003629, 2), (-470003629, 3)]
-        assert coordinator.read_all("e", "keytrudatm") == [(-980829253, 1)]
+            assert coordinator.read_all("e", query) == [(2, 470003629), (3, 470003629)]
+        assert coordinator.read_all("e", "keytrudatm") == [(1, 980829253)]
         position = "2:470003629:e140d92924a03e2d8918f965344a796d"
         fields, page = coordinator.listing(f"SEARCH e 1 {position} keytruda")
         assert fields == ["1271e937b934ec8c4a3f40271154fdb2", "-", "-"]
@@ -136,7 +136,7 @@ def check_old_data(shards):
     assert editor.ok("PUT 1 Keytruda™ in melanoma") == ["4"]
     assert coordinator.ok("PUBLISH") == ["north:4"]
     coordinator.ok("EDITION g north:4")
-    assert coordinator.read_all("g", "keytruda") == [(-133531392, article) for article in [1, 2, 3]]
+    assert coordinator.read_all("g", "keytruda") == [(article, 133531392) for article in [1, 2, 3]]
     check_old_edition()
     shards["north"].terminate()
     assert shards["north"].wait(30) == 0

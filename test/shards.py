@@ -1,4 +1,5 @@
 """Starts built shards and talks to them. PROGRAM is the shard, and PORT and the next port are free."""
+import collections
 import contextlib
 import os
 import random
@@ -40,6 +41,18 @@ def shard_with(memory):
         shutil.rmtree("north")
 
 
+Match = collections.namedtuple("Match", ["article", "score"])
+
+
+def is_ranking(matches):
+    """Whether they're in the protocol's order: by falling score, and then by rising article."""
+    return matches == sorted(matches, key=lambda match: (-match.score, match.article))
+
+
+def articles_of(matches):
+    return sorted(match.article for match in matches)
+
+
 class Client:
     def __init__(self, shard, role):
         self.socket = socket.create_connection(("127.0.0.1", PORTS[shard]), timeout=120)
@@ -60,10 +73,11 @@ class Client:
         return fields, [self.replies.readline().split() for _ in range(int(count))]
 
     def read_all(self, edition, query, request="SEARCH"):
+        """Follows the positions to the end, and returns the matches as they were shown."""
         matches, position = [], "-"
         while True:
             (_, _, position), page = self.listing(f"{request} {edition} 1000 {position} {query}")
-            matches += [(-int(score), int(article)) for article, score in page]
+            matches += [Match(int(article), int(score)) for article, score in page]
             if position == "-":
                 return matches
 

@@ -9,7 +9,7 @@ import time
 from concurrent.futures import ThreadPoolExecutor
 
 from refill import fill
-from shards import Client, abstract, shard_with
+from shards import Client, abstract, articles_of, is_ranking, shard_with
 
 ARTICLES = int(sys.argv[1]) if len(sys.argv) > 1 else 1500
 EDITORS = 20
@@ -21,8 +21,8 @@ def check(label, coordinator, expression, expected):
     began = time.monotonic()
     assert coordinator.ok(f"COUNT e {expression}")[1] == f"{len(expected)}", label
     matches = coordinator.read_all("e", expression, "FIND")
-    assert matches == sorted(matches), label
-    assert sorted(article for _, article in matches) == sorted(expected), label
+    assert is_ranking(matches), label
+    assert articles_of(matches) == sorted(expected), label
     print(f"{label}: {time.monotonic() - began:.3f} s to count and page", flush=True)
     return matches
 
@@ -78,8 +78,8 @@ def check_largest_summary():
     Client("north", "peer").ok(f"SUMMARY 1 {10**10} {10**14}\n{listing}END")
     load([(1, words[0]), (2, words[-1])])
     coordinator = make_edition("peer:1")
-    [(score, _)] = coordinator.read_all("e", words[-1])
-    assert check("two million words", coordinator, "w*", [1, 2]) == [(score, 1), (score, 2)]
+    [(_, score)] = coordinator.read_all("e", words[-1])
+    assert check("two million words", coordinator, "w*", [1, 2]) == [(1, score), (2, score)]
 
 
 def check_full_shard():

@@ -47,16 +47,16 @@ def check_answers(editions):
     coordinator = Client("north", "coordinator")
     for edition in editions:
         for query, matches in ANSWERS[edition].items():
-            found = [(article, -score) for score, article in coordinator.read_all(edition, query)]
+            found = coordinator.read_all(edition, query)
             assert found == matches, (edition, query, found)
 
         found = coordinator.read_all(edition, "Senior-Løk*", "FIND")
-        assert [(article, -score) for score, article in found] == FOUND[edition], (edition, found)
+        assert found == FOUND[edition], (edition, found)
         assert coordinator.ok(f"COUNT {edition} Senior-Løk*")[1] == f"{len(found)}"
         assert coordinator.ask(f"FIND {edition} 9 - loken[tiab]") == ["ERR", "bad_query"]
 
     # In that release, an invisible character ended a word.
-    assert coordinator.read_all("e", "senior\u2060loken", "FIND") == [(-1958759260, 2)]
+    assert coordinator.read_all("e", "senior\u2060loken", "FIND") == [(2, 1958759260)]
     assert coordinator.ask("FIND e 9 - \ufeff(loken)") == ["ERR", "bad_query"]
 
     assert coordinator.ok("EDITION e a:4") == [FINGERPRINT]

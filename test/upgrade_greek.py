@@ -49,7 +49,7 @@ def check_answers(editions):
     for edition in editions:
         for expression, matches in ANSWERS[edition].items():
             found = coordinator.read_all(edition, expression, "FIND")
-            assert [(article, -score) for score, article in found] == matches, (edition, expression)
+            assert found == matches, (edition, expression)
             assert coordinator.ok(f"COUNT {edition} {expression}")[1] == f"{len(matches)}"
 
     assert coordinator.ok("EDITION e a:8") == [FINGERPRINT]

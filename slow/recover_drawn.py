@@ -2,7 +2,7 @@
 """Whatever a full shard has been through, deleting up to a quarter of its abstracts makes room, and
 it still publishes once it's filled again.
 
-Run it in an empty folder, with PROGRAM and PORT set as test/shards.py says. Each case takes a few
+Run it in an empty folder, with PROGRAM and PORT set as test/support/shards.py says. Each case takes a few
 minutes. To draw other cases, pass their seeds.
 """
 import contextlib
@@ -12,7 +12,7 @@ import time
 from pathlib import Path
 
 sys.path.insert(0, str(Path(__file__).resolve().parent.parent / "test"))
-from recovery import FullShard
+from support.full_shards import full_shard
 
 REQUESTS = ["COUNT e word1*", "FIND e 1000 - w*", "SEARCH e 1000 - the word1 word2 word3"]
 
@@ -50,6 +50,7 @@ for seed in [int(arg) for arg in sys.argv[1:]] or range(6):
     rng = random.Random(seed)
     memory = ["64M", "96M", "128M"][seed % 3]
     print(f"seed {seed}: {memory}", flush=True)
-    with FullShard(memory) as shard:
+    with full_shard(memory) as shard:
+        shard.publish()
         for _ in range(8):
             run_round(shard, rng)

@@ -2,32 +2,25 @@
 """Sends a built shard requests that don't fit in its memory, and checks that each gets a reply."""
 import itertools
 
-from refill import fill
-from shards import Client, abstract, shard_with
-
-FULL = ["ERR", "full"]
-
-
-def ask(role, request):
-    """ERR full closes a connection, so each request has its own."""
-    return Client("north", role).ask(request)
+from support.shards import DOWN, FULL, Shard
+from support.texts import abstract
 
 
 def check_kept_editions():
     """Each edition keeps a summary, until there's no room for the next. Dropping them makes some."""
-    with shard_with("96M"):
-        held = fill(itertools.count(1), abstract, editors=8)
-        coordinator, editions = Client("north", "coordinator"), []
+    with Shard(memory="96M") as shard:
+        held = shard.put_until_full(itertools.count(1), abstract, editors=8)
+        coordinator, editions = shard.coordinator(), []
         for article in held:
             before = coordinator.listing("SHARDS")
-            if (reply := ask("editor", f"DELETE {article}"))[:1] != ["OK"]:
-                assert reply in [FULL, ["ERR", "down"]], reply
+            if (reply := shard.editor().ask(f"DELETE {article}"))[:1] != ["OK"]:
+                assert reply in [FULL, DOWN], reply
                 break
-            if (reply := ask("coordinator", "PUBLISH"))[:1] != ["OK"]:
+            if (reply := shard.coordinator().ask("PUBLISH"))[:1] != ["OK"]:
                 assert reply == FULL and coordinator.listing("SHARDS") == before, reply
                 break
-            if (reply := ask("coordinator", f"EDITION e{article} {reply[1]}"))[:1] != ["OK"]:
-                assert reply in [FULL, ["ERR", "down"]], reply
+            if (reply := shard.coordinator().ask(f"EDITION e{article} {reply[1]}"))[:1] != ["OK"]:
+                assert reply in [FULL, DOWN], reply
                 break
             editions.append(f"e{article}")
 
@@ -41,12 +34,12 @@ def check_large_vocabulary():
     def text_of(article):
         return " ".join(f"w{article}x{at}" for at in range(200))
 
-    with shard_with("64M"):
-        fill(itertools.count(1), text_of, editors=1)
+    with Shard(memory="64M") as shard:
+        shard.put_until_full(itertools.count(1), text_of)
         for _ in range(3):
-            reply = ask("coordinator", "PUBLISH")
+            reply = shard.coordinator().ask("PUBLISH")
             if reply[:1] != ["OK"]:
-                assert reply == FULL and ask("coordinator", "SHARDS") == ["OK", "0"], reply
+                assert reply == FULL and shard.coordinator().ask("SHARDS") == ["OK", "0"], reply
 
 
 if __name__ == "__main__":

@@ -12,19 +12,20 @@ import sys
 import time
 from concurrent.futures import ThreadPoolExecutor
 
-from shards import PORTS, Client, abstract, articles_of, start, token_of
+from support.shards import DOWN, FIRST_PORT, FULL, Shard, articles_of, make_edition, token_of
+from support.texts import abstract
 
 SEED = int(sys.argv[1]) if len(sys.argv) > 1 else 0
 ARTICLES = 3000
 LISTINGS = ("SEARCH", "SHARDS", "EDITIONS")
-CLOSING = [["ERR", "full"], ["ERR", "down"]]
+CLOSING = [FULL, DOWN]
 NOT_RUN = None
 
 
 def exchange(role, requests):
     """Sends them all, and only then reads. Returns each reply's lines, as lists of fields."""
     requests, replies = [f"AUTH {role} {token_of(role)}", *requests], []
-    with socket.create_connection(("127.0.0.1", PORTS["north"]), timeout=120) as connection:
+    with socket.create_connection(("127.0.0.1", FIRST_PORT), timeout=120) as connection:
         connection.sendall("".join(f"{request}\n" for request in requests).encode())
         lines = connection.makefile(encoding="utf-8")
         for request in requests:
@@ -43,7 +44,7 @@ def may_have(reply):
     """Whether the request may have been carried out, or not, or either."""
     if reply is NOT_RUN:
         return {False}
-    return {True, False} if reply[0] == ["ERR", "down"] else {reply[0][0] == "OK"}
+    return {True, False} if reply[0] == DOWN else {reply[0][0] == "OK"}
 
 
 def listed(request):
@@ -106,7 +107,7 @@ class Crowd:
         if may_have(reply) == {True}:
             assert reply == [["OK", source]]
         else:
-            assert reply in [NOT_RUN, [["ERR", "full"]]] and source == before, reply
+            assert reply in [NOT_RUN, [FULL]] and source == before, reply
 
         name, kept = f"e{next(self.new_numbers)}", sorted(listed("EDITIONS") - {"first"})
         dropped = rng.choice(kept) if kept and rng.random() < 0.3 else "none"
@@ -118,14 +119,12 @@ class Crowd:
     def search(self, rng):
         words = "\ufdfa" * drawn_size(rng, 20_000)  # Each of these is four words.
         for reply in self.send("coordinator", [f"SEARCH first 1000 - the {it}" for it in ["", words]]):
-            assert reply in [NOT_RUN, [["ERR", "full"]]] or len(reply) == 1001, reply[0]
+            assert reply in [NOT_RUN, [FULL]] or len(reply) == 1001, reply[0]
 
 
-def check_crowd(seconds):
-    editor, coordinator = Client("north", "editor"), Client("north", "coordinator")
-    for article in range(1, ARTICLES + 1):
-        editor.ok(f"PUT {article} {abstract(article)}")
-    coordinator.ok(f"EDITION first {coordinator.ok('PUBLISH')[0]}")
+def check_crowd(shard, seconds):
+    shard.put_all(range(1, ARTICLES + 1), abstract)
+    make_edition("first", shard)
 
     crowd, deadline = Crowd(), time.monotonic() + seconds
 
@@ -142,21 +141,18 @@ def check_crowd(seconds):
     return crowd.may_be_held
 
 
-def check_articles(may_be_held):
-    coordinator = Client("north", "coordinator")
+def check_articles(shard, may_be_held):
+    coordinator = shard.coordinator()
     coordinator.ok("DROP first")
-    coordinator.ok(f"EDITION last {coordinator.ok('PUBLISH')[0]}")
+    make_edition("last", shard)
     held = set(articles_of(coordinator.read_all("last", "the")))
     for article, allowed in may_be_held.items():
         assert (article in held) in allowed, article
 
 
-shard = start("north", STET_MEMORY="64M")
-try:
-    edited = check_crowd(seconds=20)
+with Shard(memory="64M") as shard:
+    edited = check_crowd(shard, seconds=20)
     shard.kill()
-    shard.wait()
-    shard = start("north")
-    check_articles(edited)
-finally:
-    shard.kill()
+    shard.memory = None
+    shard.start()
+    check_articles(shard, edited)

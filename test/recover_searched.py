@@ -2,9 +2,10 @@
 """Searches a full shard while it's deleted from, swept and refilled, and checks that it recovers."""
 import time
 
-from recovery import FullShard
+from support.full_shards import full_shard
 
-with FullShard("64M") as shard:
+with full_shard("64M") as shard:
+    shard.publish()
     with shard.searched():
         deleted = shard.delete_every(4)
     with shard.searched():

@@ -11,7 +11,8 @@ import time
 from concurrent.futures import ThreadPoolExecutor
 from pathlib import Path
 
-from shards import PORTS, Client, abstract, articles_of, is_ranking, start
+from support.shards import NOT_RECEIVED, SECOND_PORT, Shard, articles_of, is_ranking, make_edition
+from support.texts import abstract
 
 ARTICLES = int(sys.argv[1]) if len(sys.argv) > 1 else 3000
 EDITORS = 20
@@ -26,56 +27,37 @@ def timed(label):
     print(f"{label}: {time.monotonic() - began:.3f} s", flush=True)
 
 
-def load(shard, articles):
-    editor = Client(shard, "editor")
-    for article in articles:
-        editor.ok(f"PUT {article} {abstract(article)}")
-
-
-def make_edition(name, coordinators):
-    sources = [coordinator.ok("PUBLISH")[0] for coordinator in coordinators]
-    request, deadline = f"EDITION {name} {' '.join(sources)}", time.monotonic() + 120
-    for coordinator in coordinators:
-        while coordinator.ask(request) == ["ERR", "not_received"]:
-            assert time.monotonic() < deadline
-            time.sleep(0.05)
-    assert coordinators[0].ok(request) == coordinators[1].ok(request)
-
-
-def check_paging(shards):
+def check_paging(north, south):
     # The shards hold different articles, apart from the last of north's, which is south's first.
-    held = {"north": range(1, ARTICLES + 1), "south": range(ARTICLES, 2 * ARTICLES)}
-    with timed(f"load {ARTICLES} abstracts on each shard"), ThreadPoolExecutor(2 * EDITORS) as pool:
-        jobs = [pool.submit(load, s, held[s][i::EDITORS]) for s in held for i in range(EDITORS)]
-        for job in jobs:
-            job.result()
+    held = {north: range(1, ARTICLES + 1), south: range(ARTICLES, 2 * ARTICLES)}
+    with timed(f"load {ARTICLES} abstracts on each shard"), ThreadPoolExecutor(2) as pool:
+        list(pool.map(lambda shard: shard.put_all(held[shard], abstract, EDITORS), held))
 
-    north, south = Client("north", "coordinator"), Client("south", "coordinator")
     with timed("publish, deliver and make an edition"):
-        make_edition("first", [north, south])
+        make_edition("first", north, south, retry_after=NOT_RECEIVED)
+    coordinator = north.coordinator()
     for query in ["word400 word9000", "the word9", abstract(1)]:
         with timed(f"search for {len(query.split())} words, starting with {query.split()[0]}"):
-            north.listing(f"SEARCH first 10 - {query}")
+            coordinator.listing(f"SEARCH first 10 - {query}")
 
     query = "the word9 word400"
-    ranking = north.read_all("first", query)
+    ranking = coordinator.read_all("first", query)
     assert is_ranking(ranking)
-    assert articles_of(ranking) == list(held["north"])
-    assert articles_of(set(ranking) & set(south.read_all("first", query))) == [ARTICLES]
+    assert articles_of(ranking) == list(held[north])
+    assert articles_of(set(ranking) & set(south.coordinator().read_all("first", query))) == [ARTICLES]
 
-    editor = Client("north", "editor")
+    editor = north.editor()
     for article in range(1, 200):
         editor.ok(f"DELETE {article}")
-    make_edition("second", [north, south])
-    shards["north"].kill()
-    shards["north"].wait()
+    make_edition("second", north, south, retry_after=NOT_RECEIVED)
+    north.kill()
     with timed("restart"):
-        shards["north"] = start("north")
-    assert Client("north", "coordinator").read_all("first", query) == ranking
+        north.start()
+    assert north.coordinator().read_all("first", query) == ranking
 
 
-def check_largest_requests():
-    editor, coordinator = Client("north", "editor"), Client("north", "coordinator")
+def check_largest_requests(north):
+    editor, coordinator = north.editor(), north.coordinator()
     distinct_words = " ".join(chr(0x4E00 + i) for i in range(MAX_LINE // 4 - 8))
     with timed("the longest abstracts"):
         editor.ok("PUT 1 " + distinct_words)
@@ -87,9 +69,9 @@ def check_largest_requests():
     lines = MAX_LISTING // 16
     listing = "".join(f"w{i:012} 1\n" for i in range(lines))
     with timed("the largest summary"):
-        Client("north", "peer").ok(f"SUMMARY 1 {10**10} {10**14}\n{listing}END")
+        north.peer().ok(f"SUMMARY 1 {10**10} {10**14}\n{listing}END")
     too_long = f"SUMMARY 2 {10**10} {10**14}\n{listing}x 1\nEND"
-    assert Client("north", "peer").ask(too_long) == ["ERR", "too_long"]
+    assert north.peer().ask(too_long) == ["ERR", "too_long"]
 
     coordinator.ok(f"EDITION large {coordinator.ok('PUBLISH')[0]} peer:1")
     with timed("the longest query"):
@@ -106,16 +88,13 @@ def check_largest_requests():
     assert [article for article, _ in page] == ["5"]
 
 
-def check_old_data(shards):
+def check_old_data(north):
     """Opens a data folder that was saved by the first release, which read ™ as the letters "tm".
 
     Articles 1 to 3 are "Keytruda™ in melanoma", and the same with ® and with no sign. The edition e
     has all three. The fingerprint, the position and e's scores are the ones that release gave.
     """
-    shutil.rmtree("north")
-    shutil.unpack_archive(Path(__file__).parent / "data" / "first_release.tar.xz")
-    shards["north"] = start("north")
-    editor, coordinator = Client("north", "editor"), Client("north", "coordinator")
+    editor, coordinator = north.editor(), north.coordinator()
 
     def check_old_edition():
         for query in ["keytruda", "Keytruda™"]:
@@ -138,24 +117,14 @@ def check_old_data(shards):
     coordinator.ok("EDITION g north:4")
     assert coordinator.read_all("g", "keytruda") == [(article, 133531392) for article in [1, 2, 3]]
     check_old_edition()
-    shards["north"].terminate()
-    assert shards["north"].wait(30) == 0
+    north.stop()
 
 
-def main():
-    shards = {}
-    try:
-        for name in PORTS:
-            shards[name] = start(name)
-        check_paging(shards)
-        check_largest_requests()
-        for shard in shards.values():
-            shard.terminate()
-            assert shard.wait(30) == 0
-        check_old_data(shards)
-    finally:
-        for shard in shards.values():
-            shard.kill()
-
-
-main()
+with Shard("north") as north, Shard("south", SECOND_PORT) as south:
+    check_paging(north, south)
+    check_largest_requests(north)
+    north.stop()
+    south.stop()
+shutil.unpack_archive(Path(__file__).parent / "data" / "first_release.tar.xz")
+with Shard("north") as north:
+    check_old_data(north)

@@ -8,8 +8,8 @@ import sys
 import time
 from concurrent.futures import ThreadPoolExecutor
 
-from refill import fill
-from shards import Client, abstract, articles_of, is_ranking, shard_with
+from support.shards import Shard, articles_of, is_ranking, make_edition
+from support.texts import abstract
 
 ARTICLES = int(sys.argv[1]) if len(sys.argv) > 1 else 1500
 EDITORS = 20
@@ -27,23 +27,17 @@ def check(label, coordinator, expression, expected):
     return matches
 
 
-def load(articles):
-    editor = Client("north", "editor")
-    for article, text in articles:
-        editor.ok(f"PUT {article} {text}")
+def load_edition(shard, texts, editors=1, other_sources=()):
+    """Puts the texts as articles 1, 2, 3 and so on, and makes the edition e."""
+    shard.put_all(range(1, len(texts) + 1), lambda article: texts[article - 1], editors)
+    make_edition("e", shard, other_sources=other_sources)
 
 
-def make_edition(*peers):
-    coordinator = Client("north", "coordinator")
-    coordinator.ok(" ".join(["EDITION e", *coordinator.ok("PUBLISH"), *peers]))
-    return coordinator
-
-
-def check_many_terms():
-    texts = [(article, abstract(article)) for article in range(1, ARTICLES + 1)]
-    with ThreadPoolExecutor(EDITORS) as pool:
-        list(pool.map(load, [texts[i::EDITORS] for i in range(EDITORS)]))
-    coordinator, everything = make_edition(), range(1, ARTICLES + 1)
+def check_many_terms(shard):
+    everything = range(1, ARTICLES + 1)
+    texts = [abstract(article) for article in everything]
+    load_edition(shard, texts, EDITORS)
+    coordinator = shard.coordinator()
 
     words = ["the", *(f"word{rank}" for rank in range(1, 1000))]
     matches = check("1,000 words", coordinator, " OR ".join(words), everything)
@@ -53,16 +47,16 @@ def check_many_terms():
     check("32 levels", coordinator, "the NOT (" * 32 + "w*" + ")" * 32, everything)
 
     pairs = set(itertools.product(words[1:11], words[100:200]))
-    expected = [article for article, text in texts if pairs & set(itertools.pairwise(text.split()))]
+    expected = [at for at, text in enumerate(texts, 1) if pairs & set(itertools.pairwise(text.split()))]
     check("1,000 phrases", coordinator, " OR ".join(f"{a}-{b}" for a, b in pairs), expected)
 
 
-def check_long_terms():
+def check_long_terms(shard):
     letters = [chr(0x4E00 + i) for i in range(MAX_EXPRESSION // 5)]
     run = "a " * (MAX_EXPRESSION // 4)
     greek = "-".join(["ε" * 29] * (MAX_EXPRESSION // 59))  # Each of these fills a word's 200 bytes.
-    load([(1, LONGEST_TERM), (2, " ".join(letters)), (3, f"{run}b {run}"), (4, greek)])
-    coordinator = make_edition()
+    load_edition(shard, [LONGEST_TERM, " ".join(letters), f"{run}b {run}", greek])
+    coordinator = shard.coordinator()
     check("the longest term", coordinator, LONGEST_TERM, [1])
     check("the most prefixes", coordinator, '"' + "* ".join(letters) + '"', [2])
     check("a phrase that nearly matches everywhere", coordinator, f'"{run}a"', [])
@@ -71,27 +65,28 @@ def check_long_terms():
     check("the most invisible characters", coordinator, f"{invisible}(b{invisible}*){invisible}", [3])
 
 
-def check_largest_summary():
+def check_largest_summary(shard):
     """The prefix stands for two million words, and the last is the commonest."""
     words = [f"w{i:012}" for i in range((32 << 20) // 16)]
     listing = "".join(f"{word} 1\n" for word in words[:-1]) + f"{words[-1]} 9\n"
-    Client("north", "peer").ok(f"SUMMARY 1 {10**10} {10**14}\n{listing}END")
-    load([(1, words[0]), (2, words[-1])])
-    coordinator = make_edition("peer:1")
+    shard.peer().ok(f"SUMMARY 1 {10**10} {10**14}\n{listing}END")
+    load_edition(shard, [words[0], words[-1]], other_sources=["peer:1"])
+    coordinator = shard.coordinator()
     [(_, score)] = coordinator.read_all("e", words[-1])
     assert check("two million words", coordinator, "w*", [1, 2]) == [(1, score), (2, score)]
 
 
-def check_full_shard():
-    held = fill(itertools.count(1), abstract, editors=8)
-    coordinator = make_edition()
+def check_full_shard(shard):
+    held = shard.put_until_full(itertools.count(1), abstract, editors=8)
+    make_edition("e", shard)
+    coordinator = shard.coordinator()
 
     # The long term takes megabytes, and the slow phrase makes the callers hold them all at once.
     slow_phrase = '"' + "w* " * 140 + '"'
     for start in ["FIND e 1 -", "COUNT e"]:
         request = f"{start} ({' AND '.join([slow_phrase] * 9)}) NOT {LONGEST_TERM[:20_000]}"
-        answer = ["OK", *Client("north", "coordinator").ok(request)]
-        callers = [Client("north", "coordinator") for _ in range(16)]
+        answer = ["OK", *shard.coordinator().ok(request)]
+        callers = [shard.coordinator() for _ in range(16)]
         with ThreadPoolExecutor(len(callers)) as pool:
             replies = list(pool.map(lambda caller: caller.ask(request), callers))
         assert {" ".join(reply) for reply in replies if reply != answer} == {"ERR full"}, replies
@@ -99,7 +94,7 @@ def check_full_shard():
 
 
 for run_check in [check_many_terms, check_long_terms, check_largest_summary]:
-    with shard_with("8G"):
-        run_check()
-with shard_with("64M"):
-    check_full_shard()
+    with Shard(memory="8G") as shard:
+        run_check(shard)
+with Shard(memory="64M") as shard:
+    check_full_shard(shard)

@@ -7,7 +7,7 @@ are the ones that release gave.
 import shutil
 from pathlib import Path
 
-from shards import Client, start
+from support.shards import Shard
 
 ARTICLES = {
     1: "Senior-Løken syndrome",
@@ -44,7 +44,7 @@ FOUND = {"e": [(1, 1958759260)], "g": [(2, 1958759260)], "h": [(1, 1472340216), 
 
 
 def check_answers(editions):
-    coordinator = Client("north", "coordinator")
+    coordinator = shard.coordinator()
     for edition in editions:
         for query, matches in ANSWERS[edition].items():
             found = coordinator.read_all(edition, query)
@@ -65,7 +65,7 @@ def check_answers(editions):
 
 
 def make_new_editions():
-    editor, coordinator = Client("north", "editor"), Client("north", "coordinator")
+    editor, coordinator = shard.editor(), shard.coordinator()
     assert coordinator.ok("EDITION g a:4") != [FINGERPRINT], "g has e's fingerprint"
     assert coordinator.ask(f"SEARCH g 1 {POSITION} 106") == ["ERR", "wrong_position"]
 
@@ -77,14 +77,10 @@ def make_new_editions():
 
 
 shutil.unpack_archive(Path(__file__).parent / "data" / "second_release.tar.xz")
-shard = start("north", known_as="a")
-try:
+with Shard("a") as shard:
     check_answers(["e"])
     make_new_editions()
     check_answers(["e", "g", "h"])
     shard.kill()
-    shard.wait()
-    shard = start("north", known_as="a")
+    shard.start()
     check_answers(["e", "g", "h"])
-finally:
-    shard.kill()

@@ -7,7 +7,7 @@ are the ones that release gave.
 import shutil
 from pathlib import Path
 
-from shards import Client, start
+from support.shards import Shard
 
 ARTICLES = {
     1: "TNF-α blockade in arthritis",
@@ -45,7 +45,7 @@ ANSWERS = {
 
 
 def check_answers(editions):
-    coordinator = Client("north", "coordinator")
+    coordinator = shard.coordinator()
     for edition in editions:
         for expression, matches in ANSWERS[edition].items():
             found = coordinator.read_all(edition, expression, "FIND")
@@ -59,7 +59,7 @@ def check_answers(editions):
 
 def make_new_editions():
     """g is made before the articles are sent again, and h after."""
-    editor, coordinator = Client("north", "editor"), Client("north", "coordinator")
+    editor, coordinator = shard.editor(), shard.coordinator()
     assert coordinator.ok("EDITION g a:8") != [FINGERPRINT], "g has e's fingerprint"
     assert coordinator.ask(f"SEARCH g 1 {SEARCH_POSITION} TNF-α") == ["ERR", "wrong_position"]
 
@@ -71,14 +71,10 @@ def make_new_editions():
 
 
 shutil.unpack_archive(Path(__file__).parent / "data" / "third_release.tar.xz")
-shard = start("north", known_as="a")
-try:
+with Shard("a") as shard:
     check_answers(["e"])
     make_new_editions()
     check_answers(["e", "g", "h"])
     shard.kill()
-    shard.wait()
-    shard = start("north", known_as="a")
+    shard.start()
     check_answers(["e", "g", "h"])
-finally:
-    shard.kill()

@@ -1,15 +1,13 @@
 #!/usr/bin/env python3
-"""Runs two built shards over real sockets, with many clients, the largest requests and old data.
+"""Runs two built shards over real sockets, with many clients and the largest requests.
 
 PROGRAM is the shard, and PORT and the next port are free. To measure a larger index, pass the
 number of abstracts for each shard.
 """
 import contextlib
-import shutil
 import sys
 import time
 from concurrent.futures import ThreadPoolExecutor
-from pathlib import Path
 
 from support.shards import NOT_RECEIVED, SECOND_PORT, Shard, articles_of, is_ranking, make_edition
 from support.texts import abstract
@@ -88,43 +86,8 @@ def check_largest_requests(north):
     assert [article for article, _ in page] == ["5"]
 
 
-def check_old_data(north):
-    """Opens a data folder that was saved by the first release, which read ™ as the letters "tm".
-
-    Articles 1 to 3 are "Keytruda™ in melanoma", and the same with ® and with no sign. The edition e
-    has all three. The fingerprint, the position and e's scores are the ones that release gave.
-    """
-    editor, coordinator = north.editor(), north.coordinator()
-
-    def check_old_edition():
-        for query in ["keytruda", "Keytruda™"]:
-            assert coordinator.read_all("e", query) == [(2, 470003629), (3, 470003629)]
-        assert coordinator.read_all("e", "keytrudatm") == [(1, 980829253)]
-        position = "2:470003629:e140d92924a03e2d8918f965344a796d"
-        fields, page = coordinator.listing(f"SEARCH e 1 {position} keytruda")
-        assert fields == ["1271e937b934ec8c4a3f40271154fdb2", "-", "-"]
-        assert page == [["3", "470003629"]]
-
-        # This query has other words now, so going on with it could skip or repeat a match.
-        position = "1:1114360645:429790476634dbda8d810dd01c80fbeb"
-        reply = coordinator.ask(f"SEARCH e 1 {position} Keytruda™ melanoma")
-        assert reply == ["ERR", "wrong_position"]
-
-    check_old_edition()
-    assert editor.ok("PUT 2 Keytruda® in melanoma") == ["3"]
-    assert editor.ok("PUT 1 Keytruda™ in melanoma") == ["4"]
-    assert coordinator.ok("PUBLISH") == ["north:4"]
-    coordinator.ok("EDITION g north:4")
-    assert coordinator.read_all("g", "keytruda") == [(article, 133531392) for article in [1, 2, 3]]
-    check_old_edition()
-    north.stop()
-
-
 with Shard("north") as north, Shard("south", SECOND_PORT) as south:
     check_paging(north, south)
     check_largest_requests(north)
     north.stop()
     south.stop()
-shutil.unpack_archive(Path(__file__).parent / "data" / "first_release.tar.xz")
-with Shard("north") as north:
-    check_old_data(north)

@@ -20,9 +20,20 @@ fn tokens() -> List<Text> {
   ]
 }
 
-fn with_shard(scenario: fn()) {
-  flags: List<Text> = ["--name", "here", "--listen", "127.0.0.1:8090", "--data", "data"]
-  scenarios.run(main, settings: flags + tokens(), scenario)
+fn with_shard(name: Str = "here", more_settings: Str = "", scenario: fn()) {
+  given = "--name {name} --listen 127.0.0.1:8090 --data data {more_settings}"
+  settings = given.words().map(setting => copy setting) + tokens()
+  scenarios.run(main, settings: settings, scenario)
+}
+
+// The shard a, with these texts as the articles 1, 2, 3 and so on of the edition e.
+fn with_articles(texts: [Text], scenario: fn()) {
+  with_shard(name: "a", () => {
+    for at, text in texts { expect editor("PUT {at + 1} {text}") == "OK {at + 1}" }
+    expect coordinator("PUBLISH") == "OK a:{texts.size}"
+    _ = edition("e a:{texts.size}")
+    scenario()
+  })
 }
 
 // Sends lines on the named connection, which stays open. Returns the reply, which is empty if there
@@ -347,7 +358,8 @@ test "of two coordinators that want one name for different editions, only one ge
 
 // ## Searching
 
-data ShownPage { fingerprint: Text, bound: Text, position: Text, matches: List<Text> }
+// `matches` has `article=score` for each, with commas between them.
+data ShownPage { fingerprint: Text, bound: Text, position: Text, matches: Text }
 
 fn search(edition_name: Str, size: Int, position: Str, text: Str) -> ShownPage {
   read_page("SEARCH {edition_name} {size} {position} {text}")
@@ -357,7 +369,12 @@ fn read_page(request: Str) -> ShownPage {
   lines = coordinator(request).lines().map(line => copy line)
   ["OK", count, fingerprint, bound, next] = lines[0].words().list() else panic("got {lines[0]}")
   expect count.to_int() == lines.size - 1
-  ShownPage { fingerprint, bound, position: next, matches: copy lines[1..] }
+  matches = lines[1..].map(line => {
+    [article, score] = line.split(' ').list() else panic("got {line}")
+    "{article}={score}"
+  })
+
+  ShownPage { fingerprint, bound, position: next, matches: matches.join(", ") }
 }
 
 // Makes the edition e, in which aspirin is rare here and common in the north.
@@ -370,7 +387,7 @@ fn load_example() -> Text {
 }
 
 // Each article is of average length, so its score is ln((articles + 1) / (with the word + 0.5)).
-const example_matches: List<Text> = ["2 1386294361", "3 1386294361", "1 430782916"]
+const example_matches = "2=1386294361, 3=1386294361, 1=430782916"
 
 test "a word's weight comes from all of the edition's shards" {
   with_shard(() => {
@@ -380,8 +397,8 @@ test "a word's weight comes from all of the edition's shards" {
 
     _ = edition("alone here:4")
     expect search("alone", 9, "-", "aspirin warfarin").matches
-      == ["1 1203972804", "2 693147180", "3 693147180"]
-    expect search("e", 9, "-", "statin").matches == [] and search("e", 9, "-", "?").matches == []
+      == "1=1203972804, 2=693147180, 3=693147180"
+    expect search("e", 9, "-", "statin").matches == "" and search("e", 9, "-", "?").matches == ""
   })
 }
 
@@ -389,7 +406,7 @@ test "paging goes on through edits, newer summaries and a power failure" {
   with_shard(() => {
     _ = load_example()
     first = search("e", 1, "-", "aspirin warfarin")
-    expect first.matches == example_matches[..1] and first.bound == "1386294361"
+    expect first.matches == "2=1386294361" and first.bound == "1386294361"
 
     expect editor("DELETE 3\nPUT 2 aspirin\nPUT 5 warfarin") == "OK 5\nOK 6\nOK 7"
     expect peer("north", "SUMMARY 2 9 99\nwarfarin 9\nEND") == "OK"
@@ -398,9 +415,9 @@ test "paging goes on through edits, newer summaries and a power failure" {
     start([])
 
     second = search("e", 1, first.position, "Warfarin, ASPIRIN aspirin")
-    expect second.matches == example_matches[1..2] and second.bound == "430782916"
+    expect second.matches == "3=1386294361" and second.bound == "430782916"
     third = search("e", 1, second.position, "aspirin warfarin")
-    expect third.matches == example_matches[2..] and third.position == "-"
+    expect third.matches == "1=430782916" and third.position == "-"
   })
 }
 
@@ -429,9 +446,7 @@ test "a search isn't disturbed by what others do at the same time" {
         () => {
           expect search("e", 9, "-", "aspirin warfarin").matches == example_matches
         },
-        () => {
-          expect found("e", "asp* OR warfarin") == "2=1386294361, 3=1386294361, 1=430782916"
-        },
+        () => { expect found("e", "asp* OR warfarin") == example_matches },
       ),
     )
   })
@@ -445,12 +460,12 @@ test "a name with a trademark sign is found by the name alone" {
     expect coordinator("PUBLISH") == "OK here:3"
     _ = edition("e here:3")
     page = search("e", 10, "-", "keytruda")
-    expect page.matches == ["1 133531392", "2 133531392", "3 133531392"]
+    expect page.matches == "1=133531392, 2=133531392, 3=133531392"
 
     expect search("e", 10, "-", "Keytruda™") == page
-    for text in ["keytrudatm", "tm", "™"] { expect search("e", 10, "-", text).matches == [] }
+    for text in ["keytrudatm", "tm", "™"] { expect search("e", 10, "-", text).matches == "" }
     position = search("e", 1, "-", "keytruda").position
-    expect search("e", 1, position, "Keytruda™").matches == ["2 133531392"]
+    expect search("e", 1, position, "Keytruda™").matches == "2=133531392"
 
     // The sign isn't among the article's words, so this changes nothing.
     expect editor("PUT 1 Keytruda in melanoma") == "OK 3"
@@ -460,7 +475,7 @@ test "a name with a trademark sign is found by the name alone" {
     expect shards() == ["here:4 4 13"]
     _ = edition("f here:4")
     for word in ["corevalve", "implant", "carelink"] {
-      expect search("f", 10, "-", word).matches == ["4 1100115725"]
+      expect search("f", 10, "-", word).matches == "4=1100115725"
     }
 
     // Other signs that stand for letters or digits are still read as those.
@@ -476,15 +491,13 @@ test "a name or a number is found however it's spelled" {
     expect coordinator("PUBLISH") == "OK here:4" and shards() == ["here:4 4 14"]
     _ = edition("e here:4")
     for text in ["loken", "LØKEN"] {
-      expect search("e", 9, "-", text).matches == ["1 736170108", "2 736170108"]
+      expect search("e", 9, "-", text).matches == "1=736170108, 2=736170108"
     }
 
-    for text in ["GIESSEN", "Gießen"] {
-      expect search("e", 9, "-", text).matches == ["3 1024374650"]
-    }
+    for text in ["GIESSEN", "Gießen"] { expect search("e", 9, "-", text).matches == "3=1024374650" }
 
-    for text in ["10^6", "10⁶"] { expect search("e", 9, "-", text).matches == ["3 2048749300"] }
-    expect search("e", 9, "-", "106").matches == ["4 1278702150"]
+    for text in ["10^6", "10⁶"] { expect search("e", 9, "-", text).matches == "3=2048749300" }
+    expect search("e", 9, "-", "106").matches == "4=1278702150"
 
     // The second of each pair has the same words as the first, so it makes no revision.
     expect editor("PUT 5 Łódź Ǿ Đoković Guðrún Ħal Yıldız STRAẞE hæm Œdema Þór") == "OK 5"
@@ -504,31 +517,17 @@ test "a peer's summary may have words that an earlier release saved" {
 
 const review_fingerprint = "d74efea1297141e1b3980db670632a2d"
 
-fn with_shard_a(scenario: fn()) {
-  flags: List<Text> = ["--name", "a", "--listen", "127.0.0.1:8090", "--data", "data"]
-  scenarios.run(main, settings: flags + tokens(), scenario)
-}
-
-// The shard a, with six articles in the edition e.
-fn with_review(scenario: fn()) {
-  with_shard_a(() => {
-    texts = [
-      "IL-6 drives tumour growth",
-      "IL-2 given for 6 weeks shrank tumours",
-      "Tumour IL-6 in mice with tumours",
-      "Randomised controlled trial of aspirin",
-      "Aspirin in randomized controlled trials",
-      "Controlled aspirin trial, not randomised",
-    ]
-
-    for at, text in texts { expect editor("PUT {at + 1} {text}") == "OK {at + 1}" }
-    expect coordinator("PUBLISH") == "OK a:6" and edition("e a:6") == review_fingerprint
-    scenario()
-  })
-}
+const review_articles: List<Text> = [
+  "IL-6 drives tumour growth",
+  "IL-2 given for 6 weeks shrank tumours",
+  "Tumour IL-6 in mice with tumours",
+  "Randomised controlled trial of aspirin",
+  "Aspirin in randomized controlled trials",
+  "Controlled aspirin trial, not randomised",
+]
 
 test "COUNT says how many articles satisfy an expression" {
-  with_review(() => {
+  with_articles(review_articles, () => {
     counts = [
       ("IL-6", 2),
       ("il AND 6", 3),
@@ -544,12 +543,13 @@ test "COUNT says how many articles satisfy an expression" {
   })
 }
 
-// All of the matches, as `article=score`. COUNT has to agree.
+// All of an expression's matches. COUNT has to agree.
 fn found(edition_name: Str, text: Str) -> Text {
   page = read_page("FIND {edition_name} 9 - {text}")
   expect page.bound == "-" and page.position == "-"
-  expect coordinator("COUNT {edition_name} {text}") == "OK {page.fingerprint} {page.matches.size}"
-  page.matches.map(line => line.replace(" ", "=")).join(", ")
+  count = page.matches.count("=")
+  expect coordinator("COUNT {edition_name} {text}") == "OK {page.fingerprint} {count}"
+  page.matches
 }
 
 const review_answers: List<(Text, Text)> = [
@@ -575,11 +575,11 @@ const review_answers: List<(Text, Text)> = [
 fn expect_review_answers() {
   for (text, matches) in review_answers { expect found("e", text) == matches }
   expect search("e", 9, "-", "IL-6 NOT mice").matches
-    == ["3 2705389361", "6 1636058870", "1 1472340216", "2 1203434788"]
+    == "3=2705389361, 6=1636058870, 1=1472340216, 2=1203434788"
 }
 
 test "FIND ranks an expression's matches, and edits and a power failure don't change them" {
-  with_review(() => {
+  with_articles(review_articles, () => {
     expect_review_answers()
     position = read_page("FIND e 4 - aspirin OR tumour*").position
 
@@ -592,12 +592,12 @@ test "FIND ranks an expression's matches, and edits and a power failure don't ch
 
     expect found("h", "IL-6").split(',').map(it => it.cut('=').0) == ["2"]
     expect_review_answers()
-    expect read_page("FIND e 1 {position} aspirin OR tumour*").matches == ["5 736170108"]
+    expect read_page("FIND e 1 {position} aspirin OR tumour*").matches == "5=736170108"
   })
 }
 
 test "a prefix is as rare as its commonest word in all of the edition's shards" {
-  with_review(() => {
+  with_articles(review_articles, () => {
     in_f = "3=1160869685, 1=935886976, 2=745805559"
     expect peer("north", "SUMMARY 1 10 40\ntumoural 6\ntumours 3\nEND") == "OK"
     _ = edition("f a:6 north:1")
@@ -612,12 +612,12 @@ test "a prefix is as rare as its commonest word in all of the edition's shards" 
 }
 
 test "a position from FIND works only there, with the same fingerprint and expression" {
-  with_review(() => {
+  with_articles(review_articles, () => {
     first = read_page("FIND e 4 - aspirin OR tumour*")
-    expect first.matches == ["3 1340332968", "1 1093526829", "2 893807160", "4 736170108"]
+    expect first.matches == "3=1340332968, 1=1093526829, 2=893807160, 4=736170108"
     expect first.bound == "736170108" and first.fingerprint == review_fingerprint
     second = read_page("FIND e 4 {first.position} \"Aspirin\"  OR TUMOUR*")
-    expect second.matches == ["5 736170108", "6 736170108"]
+    expect second.matches == "5=736170108, 6=736170108"
     expect second.bound == "-" and second.position == "-"
 
     expect peer("north", "SUMMARY 1 0 0\nEND") == "OK"
@@ -642,7 +642,7 @@ fn nested(depth: Size) -> Text { "{"(".repeat(depth)}il{")".repeat(depth)}" }
 fn alternatives(terms: Size) -> Text { List.filled(terms, "il").join(" OR ") }
 
 test "a bad expression is refused, and leaves the connection open" {
-  with_review(() => {
+  with_articles(review_articles, () => {
     texts: List<Text> = [
       "aspirin trial",
       "aspirin and trial",
@@ -674,25 +674,15 @@ test "a bad expression is refused, and leaves the connection open" {
 
 // ## Pasted strategies
 
-// The shard a, with seven articles in the edition e.
-fn with_pasted(scenario: fn()) {
-  with_shard_a(() => {
-    texts = [
-      "Aspirin and warfarin",
-      "Tumour growth in mice",
-      "Tumours of rats",
-      "Tumor uptake of [18F]FDG",
-      "S. aureus 1:2 in CD4+ cells",
-      "\u{2206}F508 carriers",
-      "\u{394}F508 carriers",
-    ]
-
-    for at, text in texts { expect editor("PUT {at + 1} {text}") == "OK {at + 1}" }
-    expect coordinator("PUBLISH") == "OK a:7"
-    expect edition("e a:7") == "4e6028e241bfacb87250c8043ab23dc0"
-    scenario()
-  })
-}
+const pasted_articles: List<Text> = [
+  "Aspirin and warfarin",
+  "Tumour growth in mice",
+  "Tumours of rats",
+  "Tumor uptake of [18F]FDG",
+  "S. aureus 1:2 in CD4+ cells",
+  "\u{2206}F508 carriers",
+  "\u{394}F508 carriers",
+]
 
 // They're all sent on one connection, to FIND and to COUNT.
 fn expect_bad_queries(texts: [Str]) {
@@ -703,7 +693,7 @@ fn expect_bad_queries(texts: [Str]) {
 }
 
 test "other databases' syntax is refused" {
-  with_pasted(() => {
+  with_articles(pasted_articles, () => {
     expect_bad_queries([
       "tumo* NOT mice[tiab]",
       "aspirin.ti,ab.",
@@ -722,7 +712,7 @@ test "other databases' syntax is refused" {
 }
 
 test "other punctuation is still read as the end of a word, and all of it is in SEARCH" {
-  with_pasted(() => {
+  with_articles(pasted_articles, () => {
     answers: List<(List<Text>, Text)> = [
       ([`tumo* NOT mice`], "3=1816915597, 4=1466331576"),
       ([`"[18F]FDG"`, `18F-FDG`], "4=2932663152"),
@@ -737,12 +727,12 @@ test "other punctuation is still read as the end of a word, and all of it is in 
       for text in texts { expect found("e", text) == matches }
     }
 
-    expect search("e", 10, "-", "tumour$ mice[tiab]").matches == ["2 3245811930"]
+    expect search("e", 10, "-", "tumour$ mice[tiab]").matches == "2=3245811930"
   })
 }
 
 test "an invisible character in an expression is skipped" {
-  with_pasted(() => {
+  with_articles(pasted_articles, () => {
     for text in [
       "\u{feff}(aspirin OR warfarin)",
       "aspirin OR\u{2060} warfarin",
@@ -759,35 +749,26 @@ test "an invisible character in an expression is skipped" {
     expect_bad_queries(["\u{feff}-mice", "\u{feff}"])
 
     position = "3:1816915597:a63af547800d57d0ba81d7ebcc02a2f4"
-    expect read_page("FIND e 1 - tumo*").position == position
+    first = read_page("FIND e 1 - tumo*")
+    expect first.position == position and first.fingerprint == "4e6028e241bfacb87250c8043ab23dc0"
     for text in ["tumo*", "tumo*\u{2060}"] {
-      expect read_page("FIND e 9 {position} {text}").matches == ["2 1622905965", "4 1466331576"]
+      expect read_page("FIND e 9 {position} {text}").matches == "2=1622905965, 4=1466331576"
     }
   })
 }
 
 // ## Greek letters
 
-// The shard a, with eight articles in the edition e.
-fn with_greek(scenario: fn()) {
-  with_shard_a(() => {
-    texts = [
-      "TNF-α blockade in arthritis",
-      "TNF-alpha blockade in arthritis",
-      "IL-1β activates NF-κB",
-      "IL-1beta activates NF-kappaB",
-      "β-blockers and beta agonists",
-      "ΔF508 in γδ T cells",
-      "5 \u{b5}g of a μ-opioid",
-      "A mug of coffee in Gießen",
-    ]
-
-    for at, text in texts { expect editor("PUT {at + 1} {text}") == "OK {at + 1}" }
-    expect coordinator("PUBLISH") == "OK a:8"
-    _ = edition("e a:8")
-    scenario()
-  })
-}
+const greek_articles: List<Text> = [
+  "TNF-α blockade in arthritis",
+  "TNF-alpha blockade in arthritis",
+  "IL-1β activates NF-κB",
+  "IL-1beta activates NF-kappaB",
+  "β-blockers and beta agonists",
+  "ΔF508 in γδ T cells",
+  "5 \u{b5}g of a μ-opioid",
+  "A mug of coffee in Gießen",
+]
 
 const greek_answers: List<(List<Text>, Text)> = [
   ([`TNF-α`, `TNF-alpha`, `"tnf ALPHA"`, `TNF-ά`, `TNF-𝛂`], "1=2612765722, 2=2612765722"),
@@ -804,28 +785,28 @@ const greek_answers: List<(List<Text>, Text)> = [
 ]
 
 test "a Greek letter and its name find the same articles, with the same scores" {
-  with_greek(() => {
+  with_articles(greek_articles, () => {
     for (texts, matches) in greek_answers {
       for text in texts { expect found("e", text) == matches }
     }
 
     for text in ["β", "beta", "β beta"] {
-      expect search("e", 9, "-", text).matches == ["5 2497112744"]
+      expect search("e", 9, "-", text).matches == "5=2497112744"
     }
   })
 }
 
 test "a position passes from a Greek letter's name to the letter" {
-  with_greek(() => {
+  with_articles(greek_articles, () => {
     first = read_page("FIND e 1 - TNF-alpha")
-    expect first.matches == ["1 2612765722"] and first.bound == "2612765722"
-    expect read_page("FIND e 1 {first.position} TNF-α").matches == ["2 2612765722"]
+    expect first.matches == "1=2612765722" and first.bound == "2612765722"
+    expect read_page("FIND e 1 {first.position} TNF-α").matches == "2=2612765722"
     expect coordinator("FIND e 1 {first.position} (TNF-α)") == "ERR wrong_position"
   })
 }
 
 test "an article is saved with its Greek letters' names, up to a word's 200 bytes" {
-  with_greek(() => {
+  with_articles(greek_articles, () => {
     expect editor("PUT 1 TNF-alpha blockade in arthritis") == "OK 8"
     expect editor("PUT 9 {"α".repeat(41)}") == "OK 9" and coordinator("PUBLISH") == "OK a:9"
     _ = edition("f a:9")
@@ -838,14 +819,12 @@ test "an article is saved with its Greek letters' names, up to a word's 200 byte
 }
 
 test "a look-alike of a Greek letter is missed, but README.md's queries find it" {
-  with_shard_a(() => {
-    (text, usual, other) = each(
-      ("\u{2206}F508", "deltaF508", "F508"),
-      ("TNF-\u{251}", "TNF-alpha", "TNF-\u{251}"),
-      ("TGF-ß1", "TGF-beta1", "TGF-ß1"),
-    )
-    expect editor("PUT 1 {text}\nPUT 2 {usual}") == "OK 1\nOK 2"
-    expect coordinator("PUBLISH") == "OK a:2"
+  (text, usual, other) = each(
+    ("\u{2206}F508", "deltaF508", "F508"),
+    ("TNF-\u{251}", "TNF-alpha", "TNF-\u{251}"),
+    ("TGF-ß1", "TGF-beta1", "TGF-ß1"),
+  )
+  with_articles([text, usual], () => {
     fingerprint = edition("e a:2")
     expect coordinator("COUNT e {usual}\nCOUNT e {usual} OR {other}")
       == "OK {fingerprint} 1\nOK {fingerprint} 2"
@@ -883,7 +862,7 @@ test "whatever fails, an edition's answers stay the same, and a confirmed editio
 
     expect search("e", 9, "-", "aspirin warfarin").matches == example_matches
     if reply.starts_with("OK") {
-      expect search("later", 9, "-", "draft warfarin").matches == ["3 980829253"]
+      expect search("later", 9, "-", "draft warfarin").matches == "3=980829253"
     }
   })
 }
@@ -916,10 +895,8 @@ test "whatever fails while an edition is dropped and swept, another keeps its an
 
 // The test plays a peer at each of two ports.
 fn with_peers(scenario: fn()) {
-  flags =
-    "--name here --listen 127.0.0.1:8090 --data data --peer 127.0.0.1:9001 --peer 127.0.0.1:9002"
-  settings = flags.words().map(flag => copy flag) + tokens() + ["SHARD_TOKEN={token_of("here")}"]
-  scenarios.run(main, settings: settings, scenario)
+  flags = "--peer 127.0.0.1:9001 --peer 127.0.0.1:9002"
+  with_shard(more_settings: "{flags} SHARD_TOKEN={token_of("here")}", scenario)
 }
 
 // Waits for the shard to call, and lets it sign in.

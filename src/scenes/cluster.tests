@@ -3,7 +3,8 @@
 import net
 import random
 import server/scenarios { HostProcess, close, connect_to, start_command, wait, write_bytes }
-import ./main
+import ../main
+import ./helpers { token_of }
 
 with scenarios
 
@@ -12,8 +13,6 @@ table Shard | port: net.Port | peer_flag: Str {
   south     | 9002           | " --peer 127.0.0.1:9001"
   whole     | 9003           | ""
 }
-
-fn token_of(name: Str) -> Text { "the-secret-token-of-{name}" }
 
 fn Shard.start(self) -> HostProcess {
   process = start_command(

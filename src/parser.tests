@@ -1,4 +1,6 @@
-fn parsed(text: Str) -> Text { parse(text, :v2).canonical_text() }
+fn parsed(text: Str, splitting: Splitting = words.latest) -> Text {
+  parse(text, splitting).canonical_text()
+}
 
 test parsed {
   `IL-6`                         => `("il 6")`
@@ -18,9 +20,10 @@ test "any of Unicode's white space separates terms, operators and parts" {
 }
 
 test "a term is split in its edition's way" {
-  expect parse("Løk* OR 10⁶", :v1).canonical_text() == `("løk*" OR "106")`
-  expect parse("NF-κ*", :v2).canonical_text() == `("nf κ*")`
-  expect parse("NF-κ*", :v3).canonical_text() == `("nf kappa*")`
+  text = "Løk* OR 10⁶ OR 2½* OR NF-κ*"
+  expect parsed(text, :v1) == `("løk*" OR "106" OR "21 2*" OR "nf κ*")`
+  expect parsed(text, :v2) == `("lok*" OR "10 6" OR "2 1 2*" OR "nf κ*")`
+  expect parsed(text, :v3) == `("lok*" OR "10 6" OR "2 1 2*" OR "nf kappa*")`
 }
 
 test "anything else is refused" {
@@ -50,7 +53,10 @@ test "anything else is refused" {
     `"a *"`,
     `"a -*"`,
   ]
-  for text in bad_operators[..] + bad_pairs + bad_terms { expect parsed(text) fails :bad_query }
+  splitting = each(Splitting.all)
+  for text in bad_operators[..] + bad_pairs + bad_terms {
+    expect parsed(text, splitting) fails :bad_query
+  }
 }
 
 test "there may be 1,000 terms in all, and parentheses 32 deep" {
@@ -65,10 +71,12 @@ const pieces: List<Text> = ["a", "É-b*", `"c d"`, " OR ", " AND ", " NOT ", "("
 
 // So no two expressions have the same canonical text, which a position's tag relies on.
 test "an expression's canonical text reads back as that expression" {
+  set_time_limit(120s)
+  splitting = each(Splitting.all)
   for number in 0..pieces.size.pow(5) {
     text = List.filled_by(5, at => pieces[number / pieces.size.pow(at) % pieces.size]).join("")
-    expression = parse(text, :v2) catch _ { continue }
-    expect parse(expression.canonical_text(), :v2) == :group(:any_of, [expression])
+    expression = parse(text, splitting) catch _ { continue }
+    expect parse(expression.canonical_text(), splitting) == :group(:any_of, [expression])
   }
 }
 

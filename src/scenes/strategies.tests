@@ -127,17 +127,19 @@ test "a position from FIND works only there, with the same fingerprint and expre
 
 // ## Syntax
 
-// They're all sent on one connection, to FIND and to COUNT.
-fn expect_bad_queries(texts: [Str]) {
+// Each is refused before its position is looked at, and leaves the connection "cora" open.
+fn expect_bad_queries(texts: [Text]) {
   expect send("cora", "AUTH coordinator {token_of("cora")}") == "OK cora"
   for text in texts {
-    expect send("cora", "FIND e 9 - {text}\nCOUNT e {text}") == "ERR bad_query\nERR bad_query"
+    for request in ["COUNT e", "FIND e 9 -", "FIND e 9 1:1:wrong"] {
+      expect send("cora", "{request} {text}") == "ERR bad_query"
+    }
   }
 }
 
 test "a bad expression is refused, and leaves the connection open" {
   with_articles(review_articles, () => {
-    texts: List<Text> = [
+    expect_bad_queries([
       "aspirin trial",
       "aspirin and trial",
       "il OR aspirin AND trial",
@@ -147,21 +149,19 @@ test "a bad expression is refused, and leaves the connection open" {
       "(il",
       "()",
       `"il 6`,
-      "il OR ?",
+      "il OR ,",  // Its second term has no words.
       "*",
       "tum*r",
       "tumour**",
       `"il 6"*`,
       "\u{a0}",
-    ]
+      nested(33),
+      alternatives(1001),
+    ])
 
     (request, paging) = each(("COUNT", ""), ("FIND", " 9 -"), ("FIND", " 9 1:1:wrong"))
-    expect send("cora", "AUTH coordinator {token_of("cora")}") == "OK cora"
-    for text in texts + [nested(33), alternatives(1001)] {
-      expect send("cora", "{request} e{paging} {text}") == "ERR bad_query"
-    }
-
-    expect send("cora", "{request} nowhere{paging} (il") == "ERR no_edition"
+    expect send("cora", "{request} e{paging} (il\n{request} nowhere{paging} (il")
+      == "ERR bad_query\nERR no_edition"
     expect send("cora", "{request} e{paging}") == "ERR syntax"
   })
 }
@@ -184,6 +184,7 @@ test "other databases' syntax is refused" {
       "aspirin:ti,ab",
       "Aspirin/",
       "tumo?r",
+      "il OR ?",
       `"tumo?r growth"`,
       "tumour$",
       "tumour＊",

@@ -48,6 +48,11 @@ FIRST = Release(
                 "Keytruda™": [(2, 470003629), (3, 470003629)],
                 "keytrudatm": [(1, 980829253)],
             },
+            finds={
+                "Keytruda™": [(2, 470003629), (3, 470003629)],
+                "keytruda*": [(1, 470003629), (2, 470003629), (3, 470003629)],
+            },
+            bad_queries=["keytruda[tiab]"],
             pages={
                 "SEARCH e 1 2:470003629:e140d92924a03e2d8918f965344a796d keytruda":
                     ([(3, 470003629)], "-", "-"),
@@ -82,12 +87,16 @@ SECOND = Release(
                 "Gießen": [(3, 1100115725)],
                 "GIESSEN 10^6": [],
             },
-            finds={"Senior-Løk*": [(1, 1958759260)], "senior\u2060loken": [(2, 1958759260)]},
+            finds={
+                "Senior-Løk*": [(1, 1958759260)],
+                "senior\u2060loken": [(2, 1958759260)],
+                "\ufeff-loken": [(2, 1243091053)],
+            },
             pages={
                 "SEARCH e 1 - 10⁶": ([(4, 715668207)], "633354931", SECOND_POSITION),
                 f"SEARCH e 1 {SECOND_POSITION} 10⁶": ([(3, 633354931)], "-", "-"),
             },
-            bad_queries=["loken[tiab]", "\ufeff(loken)"],
+            bad_queries=["loken[tiab]", "\ufeff(loken)", "-loken"],
         ),
         "g": Answers(
             searches={"LØKEN": [(2, 1243091053)]},
@@ -137,7 +146,9 @@ THIRD = Release(
                 '"β block*"': [(5, 3133740200)],
                 '"beta block*"': [],
                 "Gießen": [(8, 1692827964)],
+                "\ufeff(TNF-alpha)": [(2, 3133740200)],
             },
+            bad_queries=["\ufeff-TNF"],
             pages={
                 f"SEARCH e 1 {THIRD_POSITION} TNF-α": ([(2, 1306382861)], "-", "-"),
                 "FIND e 1 1:1827357339:afeff3a5a54eef2952277f7e9efbe6b8 α OR alpha":

@@ -465,6 +465,27 @@ fn draw_word(edit rng: random.Rng) -> Word {
   }
 }
 
+test "a shard accepts another's position, and leaves out its own matches before that place" {
+  scenarios.run(main.main, autostart: false, settings: tokens(), () => {
+    _processes = [Shard.north, Shard.south].map(shard => shard.start())
+    _ = Shard.north.ask("editor", "PUT 1 aspirin dose\nPUT 2 aspirin dose trial")
+    _ = Shard.south.ask("editor", "PUT 3 aspirin\nPUT 4 aspirin dose trial report")
+    for shard in [Shard.north, :south] { _ = shard.ask("coordinator", "PUBLISH") }
+    wait(1s)
+    for shard in [Shard.north, :south] {
+      _ = shard.ask("coordinator", "EDITION e0 north:2 south:2")
+    }
+
+    expect Shard.south.read_all(0, 9, "aspirin") == [(139634417, 3), (84596033, 4)]
+
+    var first = Reader { shard: :north, edition: 0, text: "aspirin" }
+    first.read_page(1)
+    expect first.matches == [(114749075, 1)]
+    position = first.position else panic("north has another match")
+    expect Shard.south.ask("coordinator", "SEARCH e0 9 {position} aspirin")[1..] == ["4 84596033"]
+  })
+}
+
 test "whatever fails while a summary is delivered, the peer ends up with just that one" {
   set_time_limit(120s)
   scenarios.run(main.main, autostart: false, settings: tokens(), () => {

@@ -12,7 +12,7 @@ pub fn tokens() -> List<Text> {
   [
     "EDITOR_TOKENS={tokens_for(["ed"])}",
     "COORDINATOR_TOKENS={tokens_for(["cora"])}",
-    "PEER_TOKENS={tokens_for(["here", "north", "south"])}",
+    "PEER_TOKENS={tokens_for(["here", "north", "south", "p"])}",
   ]
 }
 

@@ -61,6 +61,22 @@ test "a name or a number is found however it's spelled" {
   })
 }
 
+test "markup and an unknown field are read as words, and a phrase runs over a sentence's end" {
+  texts: List<Text> = [
+    "CO<sub>2</sub> and IL-1&beta;",
+    "Tumour growth. Factor X in mice",
+    "CO2 in mice",
+  ]
+  with_articles(texts, () => {
+    expect edition("e a:3") == "0cb7edb3365eb2f7c23c2f73941322cf"
+    expect found("e", "CO2") == "3=1214669339"
+    expect found("e", "CO-sub-2") == "1=2887522509"
+    expect found("e", `"growth factor"`) == "2=1915562092"
+    expect found("e", "IL-1beta") == "" and found("e", "mice.tw") == ""
+    expect found("e", "mice NOT mice.tw") == "3=582057474, 2=458959157"
+  })
+}
+
 // ## Greek letters
 
 const greek_articles: List<Text> = [

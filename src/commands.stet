@@ -92,7 +92,7 @@ pub fn run(edit connection: listener.Connection, caller: Caller, request: Reques
 
   match request {
     :put(article, text) => {
-      has_room = room.has_room_for_article(database.state().articles.version_count())
+      has_room = room.has_room_for_version(database.state().articles.version_count())
       if has_room { room.wait_to_change_index(text.words().count()) }
       change(state => {
         // An article that already has these words needs no room. Failing undoes the edit.

@@ -29,7 +29,10 @@ pub fn run() {
 
 fn sweep() {
   batches = plan_sweep() else return
-  Sweeps.note(database.state().articles.version_count(), removed: batches.sum(batch => batch.size))
+  Sweeps.record(
+    database.state().articles.version_count(),
+    removed: batches.sum(batch => batch.size),
+  )
   for batch in batches {
     room.wait_to_change_index(batch_rows)
     database.change(rules.no_caller(), (state, _) => {

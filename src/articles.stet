@@ -100,7 +100,7 @@ pub fn Articles.put(edit self, article: ArticleId, text: Str) {
 
   claim if old @is_valid() { @is_valid() and @is_edit_of(old self, article) }
 
-  new_version = Version { words: words.words_of(text).join(" ") }
+  new_version = version_of(text)
   current = @current_version(article)
   if current is some((_, version)) and version == new_version { return }
 
@@ -108,6 +108,17 @@ pub fn Articles.put(edit self, article: ArticleId, text: Str) {
   if current is some((key, _)) { @end_version(key) }
   @versions.insert((article, @revision), new_version)
 }
+
+// Whether `put` would change nothing.
+pub fn Articles.has_words_of(self, article: ArticleId, text: Str) -> Bool {
+  claim if @is_valid() {
+    result == (@words_at(article, @revision) == words.words_of(text).join(" "))
+  }
+
+  @current_version(article) is some((_, version)) and version == version_of(text)
+}
+
+fn version_of(text: Str) -> Version { Version { words: words.words_of(text).join(" ") } }
 
 // Does nothing if there's no such article.
 pub fn Articles.delete(edit self, article: ArticleId) {
@@ -279,6 +290,10 @@ pub fn Articles.rows_of(self, key: VersionKey) -> Size {
     else panic("the key is from these articles")
   1 + length
 }
+
+// The work of adding a version, in rows. `rows_of` can count a version's saved words, but this text
+// hasn't been split yet, and doing that twice would slow a PUT. So it's only split at white space.
+pub fn estimated_rows(text: Str) -> Size { text.words().count() }
 
 // The keys may come from a snapshot, so each is checked again.
 pub fn Articles.remove_unneeded(edit self, keys: [VersionKey], published: [Revision]) {

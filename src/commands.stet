@@ -6,7 +6,7 @@ import server/listener
 import server/rules
 import server/saved_state
 import ./access { Caller }
-import ./articles { Articles }
+import ./articles { ArticleId, Articles, Revision }
 import ./protocol { Request }
 import ./refusal { Refusal }
 import ./room
@@ -22,8 +22,12 @@ import ./summary { Summary }
 pub fn run(edit connection: listener.Connection, caller: Caller, request: Request) -> Text {
   proved require caller.may_make(request)
 
-  // Only an editor changes articles, and only as they asked.
+  // Only an editor changes or confirms articles, and only as they asked.
   claim before Articles.put(_, article, text) {
+    caller.role is :editor and request is :put(asked, sent) and asked == article and sent == text
+  }
+
+  claim before Articles.has_words_of(_, article, text) {
     caller.role is :editor and request is :put(asked, sent) and asked == article and sent == text
   }
 
@@ -91,17 +95,7 @@ pub fn run(edit connection: listener.Connection, caller: Caller, request: Reques
   }
 
   match request {
-    :put(article, text) => {
-      has_room = room.has_room_for_version(database.state().articles.version_count())
-      if has_room { room.wait_to_change_index(text.words().count()) }
-      change(state => {
-        // An article that already has these words needs no room. Failing undoes the edit.
-        before = state.articles.revision
-        state.articles.put(article, text)
-        if not has_room and state.articles.revision != before { fail Refusal.full }
-        "OK {state.articles.revision}"
-      })
-    }
+    :put(article, text) => "OK {put(article, text)}"
     :delete(article) => change(state => {
       state.articles.delete(article)
       "OK {state.articles.revision}"
@@ -143,6 +137,27 @@ pub fn run(edit connection: listener.Connection, caller: Caller, request: Reques
       "OK {count.fingerprint} {count.matches}"
     }
   }
+}
+
+fn put(article: ArticleId, text: Str) -> Revision {
+  if not room.has_room_for_version(database.state().articles.version_count()) {
+    return confirm_unchanged(article, text)
+  }
+
+  room.wait_to_change_index(articles.estimated_rows(text))
+  change(state => {
+    state.articles.put(article, text)
+    state.articles.revision
+  })
+}
+
+// An article that already has these words needs no room. This edits nothing, but it's a change so
+// that it comes after other editors' changes that are still being saved.
+fn confirm_unchanged(article: ArticleId, text: Str) -> Revision {
+  change(state => {
+    if not state.articles.has_words_of(article, text) { fail Refusal.full }
+    state.articles.revision
+  })
 }
 
 // Summarizes this shard's articles, from a snapshot so that editors needn't wait.

@@ -13,7 +13,7 @@ type Parser { rest: Str, splitting: Splitting, terms: Size = 0 }
 
 pub fn parse(text: Str, splitting: Splitting) -> Expression {
   if text.chars.any(is_foreign_sign) { fail Refusal.bad_query }
-  visible = words.without_skipped(text, splitting)
+  visible = words.without_invisible(text, splitting)
   var parser = Parser { rest: visible, splitting }
   parser.read_group(0)
 }

@@ -99,10 +99,10 @@ test "a long word is cut once it has its Greek letters' names" {
 const invisibles = "\u{200c}\u{200d}\u{2060}\u{feff}"
 const raised_digits_and_fractions = "⁰¹²³⁴⁵⁶⁷⁸⁹¼½¾⅐⅑⅒⅓⅔⅕⅖⅗⅘⅙⅚⅛⅜⅝⅞⅟↉"
 
-test "an invisible joiner changes no words, wherever it is" (before: Text, after: Text) {
+test "an invisible character changes no words, wherever it is" (before: Text, after: Text) {
   for (left, right) in [("", ""), ("a", "b"), ("1", "²"), ("¹", "²"), ("o", "\u{308}")] {
-    for joiner in invisibles.chars {
-      expect words_of("{before}{left}{joiner}{right}{after}")
+    for invisible in invisibles.chars {
+      expect words_of("{before}{left}{invisible}{right}{after}")
         == words_of("{before}{left}{right}{after}")
     }
   }

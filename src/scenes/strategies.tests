@@ -216,7 +216,7 @@ test "other punctuation is still read as the end of a word, and all of it is in 
   })
 }
 
-test "an invisible character in an expression is skipped" {
+test "an invisible character in an expression is dropped" {
   with_articles(pasted_articles, () => {
     for text in [
       "\u{feff}(aspirin OR warfarin)",

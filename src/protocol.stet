@@ -3,7 +3,7 @@
 import server/listener
 import ./articles { ArticleId, Revision }
 import ./paging { Match, PageSize }
-import ./search { Answer, Position, Query }
+import ./queries { Answer, Position, Query }
 import ./statistics { Name, Source, Sources }
 import ./summary { ArticleCount, Builder, Summary, TotalLength, is_digest }
 

@@ -1,23 +1,16 @@
 // Scores this shard's articles against an edition.
-import ./articles { ArticleId, Posting, Revision, length_of, occurrences_in }
+import ./articles { ArticleId, Posting, length_of, occurrences_in }
+import ./edition_view { Totals, adds_up, overall_statistics, own_revision, text_in, totals }
 import ./paging { Match, Page, PageSize, is_ahead, is_past, is_ranking }
+import ./queries { Answer, Position, Query }
 import ./refusal { Refusal }
-import ./scoring { Scorer, WordStatistics, bm25, rarity_of }
+import ./scoring { Scorer, bm25, rarity_of }
 import ./state { State }
 import ./statistics { Edition, Name, Source, Statistics }
-import ./summary { Summary, digest_of, is_digest, listed_count }
+import ./summary { digest_of, is_digest }
 import ./words
 
 part proofs/answers, proofs/scores
-
-// `tag` ties a position to an edition's statistics and a query's words. Any other ranking would put
-// different matches before it.
-pub data Position { after: Match, tag: Text }
-
-pub data Query { edition: Name, size: PageSize, position: Position?, text: Text }
-
-// `tag` is for the position that follows the page.
-pub data Answer { fingerprint: Text, tag: Text, page: Page }
 
 // An article matches if it has any of the query's words.
 pub fn answer(state: State, query: Query) -> Answer {
@@ -123,33 +116,7 @@ fn add_word(edit scores: Map<ArticleId, Size>, scorer: Scorer, postings: [Postin
   }
 }
 
-// This shard's summary counts just as a peer's does.
-pub fn overall_statistics(summaries: [Frozen<Summary>], word: Str) -> WordStatistics {
-  claim result.articles == summaries.sum(summary => summary.articles)
-  claim result.total_length == summaries.sum(summary => summary.total_length)
-  claim if every summary in summaries { summary.is_well_formed() } {
-    result.articles_with_word == summaries.sum(summary => listed_count(summary.listing, word))
-  }
-
-  WordStatistics {
-    articles: summaries.sum(summary => Int(summary.articles)),
-    total_length: summaries.sum(summary => Int(summary.total_length)),
-    articles_with_word: summaries.sum(summary => Int(summary.articles_with(word))),
-  }
-}
-
 // ## What an article's score is
-
-pub spec data Totals { articles: Int, total_length: Int, with_word: Int }
-
-// Each of these summaries counts once, and no other counts at all.
-pub spec fn totals(statistics: Statistics, sources: [Source], word: [u8]) -> Totals {
-  Totals {
-    articles: sources.sum(source => statistics.held(source)?.articles else 0),
-    total_length: sources.sum(source => statistics.held(source)?.total_length else 0),
-    with_word: sources.sum(source => listed_count(statistics.held(source)?.listing else "", word)),
-  }
-}
 
 pub spec fn word_score(overall: Totals, text: [u8], word: [u8]) -> Int {
   times = occurrences_in(text, word)
@@ -176,15 +143,6 @@ spec fn score_of(
   text = try found
   if query_words.all(word => occurrences_in(text, word) == 0) { return none }
   query_words.sum(word => word_score(totals(statistics, sources, word), text, word))
-}
-
-// The revision that the edition has from this shard.
-pub spec fn own_revision(state: State, edition: Edition) -> Revision? {
-  edition.sources.first_where(source => state.has_name(source.shard))?.number
-}
-
-pub spec fn text_in(state: State, edition: Edition, article: ArticleId) -> Text? {
-  state.articles.words_at(article, try own_revision(state, edition))
 }
 
 pub spec fn score_in(

@@ -1,13 +1,14 @@
 // Runs an expression against an edition. The index only proposes articles. Each is then read once
 // and judged by its own words, so even the largest expression takes one pass over the articles.
 import ./articles { ArticleId, Articles }
+import ./edition_view { Totals, adds_up, overall_statistics, own_revision, text_in, totals }
 import ./expression { Expression, Pattern }
 import ./matching { Scan, Scanner }
 import ./paging { Match, Page, PageSize, is_ahead, is_past, is_ranking }
 import ./parser
+import ./queries { Answer, Position, Query }
 import ./refusal { Refusal }
 import ./scoring { Scorer, WordStatistics, bm25, rarity_of }
-import ./search { Answer, Position, Query, Totals, text_in, totals }
 import ./state { State }
 import ./statistics { Edition, Name, Source, Statistics }
 import ./summary { Summary, commonest_count, commonest_of, digest_of, finds_commonest, is_digest }
@@ -200,7 +201,7 @@ fn scorers_for(state: State, edition: Edition, patterns: Set<Pattern>) -> Map<Pa
   for pattern in patterns {
     invariant if is_sound { are_scorers(scorers, state.statistics, edition.sources) }
 
-    proof search.adds_up(state.statistics, edition.sources, summaries, pattern.word)
+    proof adds_up(state.statistics, edition.sources, summaries, pattern.word)
     scorers[pattern] = Scorer(pattern_statistics(summaries, pattern))
   }
 
@@ -209,7 +210,7 @@ fn scorers_for(state: State, edition: Edition, patterns: Set<Pattern>) -> Map<Pa
 
 // A prefix is only as rare as its commonest word, so that a misspelling can't jump to the top.
 fn pattern_statistics(summaries: [Frozen<Summary>], pattern: Pattern) -> WordStatistics {
-  of_word = search.overall_statistics(summaries, pattern.word)
+  of_word = overall_statistics(summaries, pattern.word)
   if not pattern.is_prefix { return of_word }
   WordStatistics { ..of_word, articles_with_word: commonest_count(summaries, pattern.word) }
 }

@@ -1,27 +1,6 @@
 // Lemmas for the claim that `score_articles` gives each article its score.
 part of search
 
-pub proof fn adds_up(
-  statistics: Statistics,
-  sources: [Source],
-  summaries: [Frozen<Summary>],
-  word: [u8],
-) {
-  require summaries.size == sources.size
-  require every i, source in sources {
-    statistics.held(source) is some(held) and held.has_counts_of(summaries[i])
-  }
-
-  spec overall = totals(statistics, sources, word)
-  claim overall.articles == summaries.sum(summary => summary.articles)
-  claim overall.total_length == summaries.sum(summary => summary.total_length)
-  claim overall.with_word == summaries.sum(summary => listed_count(summary.listing, word))
-
-  if sources.size > 0 {
-    adds_up(statistics, sources[..sources.size - 1], summaries[..sources.size - 1], word)
-  }
-}
-
 spec fn plus_word(score: Int?, overall: Totals, found: Text?, word: [u8]) -> Int? {
   if found is some(text) and occurrences_in(text, word) > 0 {
     (score else 0) + word_score(overall, text, word)

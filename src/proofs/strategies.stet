@@ -1,6 +1,8 @@
 // The rules about FIND and COUNT that compare two shards, two moments or two requests.
 part of strategy
 
+import ../search
+
 // If two shards reply with the same fingerprint, then they read an expression in the same way, and
 // an article with the same words matches it and scores the same on both.
 pub proof fn same_match_on_any_shard(
@@ -80,8 +82,8 @@ pub proof fn matches_never_change(
   prove before.statistics.backs(edition) and after.statistics.backs(edition)
 
   same_counts_score_alike(before.statistics, after.statistics, edition.sources, expression)
-  prove search.own_revision(after, edition) == search.own_revision(before, edition)
-  prove search.own_revision(before, edition) is some(revision)
+  prove own_revision(after, edition) == own_revision(before, edition)
+  prove own_revision(before, edition) is some(revision)
     and after.articles.reads_as(before.articles, revision)
 }
 

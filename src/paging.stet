@@ -84,32 +84,3 @@ pub fn page_of(scores: Map<ArticleId, Size>, position: Match?, size: PageSize) -
   rest = Rest { bound: matches[size].score, position: matches[size - 1] }
   Page { matches: copy matches[..size], rest }
 }
-
-// A reader who follows the positions to the end, with any size for each page, is shown every match
-// exactly once. The server doesn't call this. It's here to state that rule.
-pub fn read_to_end(
-  scores: Map<ArticleId, Size>,
-  size_after: pure fn(Size) -> PageSize,
-) -> List<Match> {
-  claim every article, score in scores { result.has(Match { article, score }) }
-  claim every j in 0..result.size {
-    every i in 0..j { result[i].article != result[j].article }
-  }
-
-  var shown = List<Match>(), position: Match? = none
-  loop {
-    invariant every seen in shown {
-      scores.get(seen.article) == seen.score and not is_past(position, seen)
-    }
-
-    invariant every article, score in scores {
-      is_past(position, Match { article, score }) or shown.has(Match { article, score })
-    }
-
-    invariant is_ranking(shown)
-
-    page = page_of(scores, position, size_after(shown.size))
-    shown.extend(page.matches)
-    position = (page.rest else return shown).position
-  }
-}

@@ -14,9 +14,20 @@ test "no matches make one empty page" {
   expect page_of(Map(), none, 1) == Page { matches: [], rest: none }
 }
 
+// Follows the positions to the end. A page's size may depend on how many matches have been shown.
+fn read_to_end(scores: Map<ArticleId, Size>, size_after: fn(Size) -> PageSize) -> List<Match> {
+  var shown = List<Match>(), position: Match? = none
+  loop {
+    page = page_of(scores, position, size_after(shown.size))
+    shown.extend(page.matches)
+    position = (page.rest else return shown).position
+  }
+}
+
 test "pages of any sizes add up to the whole ranking" (pairs: List<(ArticleId, Size)>, step: u8) {
   scores = scores_of(pairs)
   ranking = scores.keys().sorted().sorted_by(article => -(scores.get(article) else panic("a key")))
   shown = read_to_end(scores, count => 1 + (count * Int(step)) % 3)
   expect shown.map(it => it.article) == ranking
+  expect shown.all(it => scores.get(it.article) == it.score)
 }

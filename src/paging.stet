@@ -53,34 +53,47 @@ fn ranking_after(scores: Map<ArticleId, Size>, position: Match?) -> List<Match> 
 
 // Returns the best matches after `position`, or from the start if that's none.
 pub fn page_of(scores: Map<ArticleId, Size>, position: Match?, size: PageSize) -> Page {
-  // A page has only real matches from after the position, best first, and none twice.
-  claim every shown in result.matches {
-    scores.get(shown.article) == shown.score and is_past(position, shown)
-  }
-
-  claim is_ranking(result.matches)
-
-  // Every other match after the position is still to come, and is within the bound.
-  claim every article, score in scores {
-    candidate = Match { article, score }
-    if is_past(position, candidate) and not result.matches.has(candidate) {
-      result.rest is some(rest) and is_ahead(rest.position, candidate) and score <= rest.bound
-    }
-  }
-
-  // Only the last page may be short, and the bound is the score of a match that's still to come.
-  claim result.matches.size <= size
-  claim if result.rest is some(rest) {
-    result.matches.size == size
-      and rest.position == result.matches[size - 1]
-      and any article, score in scores {
-        score == rest.bound and is_ahead(rest.position, Match { article, score })
-      }
-  }
+  claim is_page(result, position, size, article => scores.get(article))
 
   matches = ranking_after(scores, position)
   if matches.size <= size { return Page { matches, rest: none } }
 
   rest = Rest { bound: matches[size].score, position: matches[size - 1] }
   Page { matches: copy matches[..size], rest }
+}
+
+// Whether these are the best matches after the position. `score_of` is none for an article that
+// isn't a match.
+pub spec fn is_page(
+  page: Page,
+  position: Match?,
+  size: Int,
+  score_of: fn(ArticleId) -> Int?,
+) -> Bool {
+  // A page has only real matches from after the position, best first, and none twice.
+  shows_matches = is_ranking(page.matches)
+    and page.matches.size <= size
+    and every shown in page.matches {
+      score_of(shown.article) == shown.score and is_past(position, shown)
+    }
+
+  // Every other match after the position is still to come, and is within the bound.
+  skips_none = every other: Match {
+    is_match = score_of(other.article) == other.score
+    if is_match and is_past(position, other) and not page.matches.has(other) {
+      page.rest is some(rest) and is_ahead(rest.position, other) and other.score <= rest.bound
+    }
+  }
+
+  // Only the last page may be short, and the bound is the score of a match that's still to come.
+  has_true_rest = if page.rest is some(rest) {
+    page.matches.size == size and page.matches.last() == rest.position and any article: ArticleId {
+      score_of(article) == rest.bound
+        and is_ahead(rest.position, Match { article, score: rest.bound })
+    }
+  } else {
+    true
+  }
+
+  shows_matches and skips_none and has_true_rest
 }

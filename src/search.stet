@@ -1,7 +1,7 @@
 // Scores this shard's articles against an edition.
 import ./articles { ArticleId, Posting, length_of, occurrences_in }
 import ./edition_view { Totals, adds_up, overall_statistics, own_revision, text_in, totals }
-import ./paging { Match, Page, PageSize, is_ahead, is_past, is_ranking }
+import ./paging { Match, Page, PageSize, is_page, is_past, is_ranking }
 import ./queries { Answer, Position, Query }
 import ./refusal { Refusal }
 import ./scoring { Scorer, bm25, rarity_of }
@@ -33,14 +33,9 @@ pub fn answer(state: State, query: Query) -> Answer {
   claim if succeeds
       and is_sound(state)
       and state.statistics.edition(query.edition) is some(edition) {
-    is_page(
-      result.page,
-      state,
-      edition,
-      distinct_words(edition, query.text),
-      query.position?.after,
-      query.size,
-    )
+    is_page(result.page, query.position?.after, query.size, article => {
+      score_in(state, edition, distinct_words(edition, query.text), article)
+    })
   }
 
   edition = state.statistics.edition(query.edition) else fail Refusal.no_edition
@@ -167,36 +162,3 @@ spec fn are_scores(
 
 // Every change is proved to keep the first of these. The second is only tested.
 spec fn is_sound(state: State) -> Bool { state.is_valid() and state.articles.is_indexed() }
-
-// What `paging.page_of` claims, with the edition's scores in place of given ones.
-spec fn is_page(
-  page: Page,
-  state: State,
-  edition: Edition,
-  query_words: [Text],
-  position: Match?,
-  size: Int,
-) -> Bool {
-  is_ranking(page.matches)
-    and page.matches.size <= size
-    and (every shown in page.matches {
-      score_in(state, edition, query_words, shown.article) == shown.score
-        and is_past(position, shown)
-    })
-    and (every other: Match {
-      is_match = score_in(state, edition, query_words, other.article) == other.score
-      if is_match and is_past(position, other) and not page.matches.has(other) {
-        page.rest is some(rest) and is_ahead(rest.position, other) and other.score <= rest.bound
-      }
-    })
-    and if page.rest is some(rest) {
-      page.matches.size == size
-        and page.matches.last() == rest.position
-        and any article: ArticleId {
-          score_in(state, edition, query_words, article) == rest.bound
-            and is_ahead(rest.position, Match { article, score: rest.bound })
-        }
-    } else {
-      true
-    }
-}

@@ -4,7 +4,7 @@ import ./articles { ArticleId, Articles }
 import ./edition_view { Totals, adds_up, overall_statistics, own_revision, text_in, totals }
 import ./expression { Expression, Pattern }
 import ./matching { Scan, Scanner }
-import ./paging { Match, Page, PageSize, is_ahead, is_past, is_ranking }
+import ./paging { Match, Page, PageSize, is_page, is_past, is_ranking }
 import ./parser
 import ./queries { Answer, Position, Query }
 import ./refusal { Refusal }
@@ -31,7 +31,9 @@ pub fn find(state: State, query: Query) -> Answer {
           and result.tag == tag
           and is_digest(tag)
           and (not can_score(state)
-            or is_page(result.page, state, edition, expression, query.position?.after, query.size))
+            or is_page(result.page, query.position?.after, query.size, article => {
+              score_in(state, edition, expression, article)
+            }))
       }
     } else {
       fails
@@ -332,36 +334,3 @@ spec fn can_match(state: State) -> Bool {
 }
 
 spec fn can_score(state: State) -> Bool { can_match(state) and finds_commonest() }
-
-// What `paging.page_of` claims, with the edition's scores in place of given ones.
-spec fn is_page(
-  page: Page,
-  state: State,
-  edition: Edition,
-  expression: Expression,
-  position: Match?,
-  size: Int,
-) -> Bool {
-  is_ranking(page.matches)
-    and page.matches.size <= size
-    and (every shown in page.matches {
-      score_in(state, edition, expression, shown.article) == shown.score
-        and is_past(position, shown)
-    })
-    and (every other: Match {
-      is_match = score_in(state, edition, expression, other.article) == other.score
-      if is_match and is_past(position, other) and not page.matches.has(other) {
-        page.rest is some(rest) and is_ahead(rest.position, other) and other.score <= rest.bound
-      }
-    })
-    and if page.rest is some(rest) {
-      page.matches.size == size
-        and page.matches.last() == rest.position
-        and any article: ArticleId {
-          score_in(state, edition, expression, article) == rest.bound
-            and is_ahead(rest.position, Match { article, score: rest.bound })
-        }
-    } else {
-      true
-    }
-}

@@ -97,7 +97,10 @@ pub fn read_while_changing(
     proof scores_last(states, now, name, edition, query_words)
     query = Query { edition: name, size: size_after(shown.size), position, text }
     reply = answer(states[now], query)
-    prove is_page(reply.page, states[now], edition, query_words, query.position?.after, query.size)
+    prove is_page(reply.page, query.position?.after, query.size, article => {
+      score_in(states[now], edition, query_words, article)
+    })
+
     shown.extend(reply.page.matches)
     position = Position { after: (reply.page.rest else return shown).position, tag: reply.tag }
   }

@@ -134,7 +134,10 @@ pub fn find_while_changing(
     proof matches_last(states, now, name, edition, expression)
     query = Query { edition: name, size: size_after(shown.size), position, text }
     reply = find(states[now], query)
-    prove is_page(reply.page, states[now], edition, expression, query.position?.after, query.size)
+    prove is_page(reply.page, query.position?.after, query.size, article => {
+      score_in(states[now], edition, expression, article)
+    })
+
     shown.extend(reply.page.matches)
     prove if reply.page.rest is none {
       are_matches(shown.map(it => it.article), states[0], edition, expression)

@@ -28,34 +28,38 @@ pub type Summary {
 
 pub Summary is store.Row
 
-// Returns the number of articles that have the word, by a binary search of the listing.
+// Returns the number of articles that have the word.
 pub fn Summary.articles_with(self, word: Str) -> ArticleCount {
   claim if is_listing(@listing, @articles) { result == listed_count(@listing, word) }
   claim terminates
 
+  start = @skip_words_before(word)
+  if start == @listing.size { return 0 }
+  (line, _) = @listing[start..].cut('\n')
+  (listed, count) = parse_line(line) else panic("a Builder wrote the line")
+  prove listed == word_at(@listing, start) and count == count_at(@listing, start)
+  if listed == word { count } else { 0 }
+}
+
+// Returns where the lines of earlier words end, by a binary search of the listing.
+fn Summary.skip_words_before(self, word: Str) -> Size {
+  claim if is_listing(@listing, @articles) { is_boundary_between(@listing, word, result, result) }
+  claim terminates
+
   var low: Size = 0, high = @listing.size
   while low < high {
-    // Both ends are at the start of a line, and the word's line isn't outside them.
     invariant high <= @listing.size
-    invariant if is_listing(@listing, @articles) {
-      (low == @listing.size or is_line_start(@listing, low))
-        and (high == @listing.size or is_line_start(@listing, high))
-        and every at in 0..@listing.size {
-          if is_line_of(@listing, at, word) { low <= at < high }
-        }
-    }
+    invariant if is_listing(@listing, @articles) { is_boundary_between(@listing, word, low, high) }
 
     middle = (low + high) / 2
     start = if @listing.bytes[..middle].find_last('\n') is some(at) { at + 1 } else { 0 }
     (line, _) = @listing[start..].cut('\n')
-    (listed, count) = parse_line(line) else panic("a Builder wrote the line")
-    prove is_line_start(@listing, start)
-    prove listed == word_at(@listing, start) and count == count_at(@listing, start)
-    if listed == word { return count }
+    (listed, _) = line.cut(' ')
+    prove is_line_start(@listing, start) and listed == word_at(@listing, start)
     if listed < word { low = start + line.size + 1 } else { high = start }
   }
 
-  0
+  low
 }
 
 fn parse_line(line: Str) -> (Str, ArticleCount)? {
@@ -95,7 +99,9 @@ data Cursor { word: Str, count: ArticleCount, rest: Str }
 pub fn commonest_count(summaries: [Frozen<Summary>], prefix: Str) -> Size {
   tested claim is_commonest(result, summaries, prefix)
 
-  starts = summaries.filter_map(summary => cursor_at(summary.lines_from(prefix), prefix))
+  starts = summaries.filter_map(
+    summary => cursor_at(summary.listing[summary.skip_words_before(prefix)..], prefix)
+  )
   var cursors = Heap.of(starts, (a, b) => a.word < b.word)
   var word: Str = "", total: Size = 0, highest: Size = 0
   while cursors.pop((a, b) => a.word < b.word) is some(cursor) {
@@ -118,21 +124,6 @@ fn cursor_at(lines: Str, prefix: Str) -> Cursor? {
   rest = try after
   (word, count) = parse_line(line) else panic("a Builder wrote the line")
   if word.starts_with(prefix) { Cursor { word, count, rest } } else { none }
-}
-
-// The listing without the lines of earlier words.
-fn Summary.lines_from(self, word: Str) -> Str {
-  from self
-
-  var low: Size = 0, high = @listing.size
-  while low < high {
-    middle = (low + high) / 2
-    start = if @listing.bytes[..middle].find_last('\n') is some(at) { at + 1 } else { 0 }
-    (line, _) = @listing[start..].cut('\n')
-    if line.cut(' ').0 < word { low = start + line.size + 1 } else { high = start }
-  }
-
-  @listing[low..]
 }
 
 // ## Making a summary
@@ -224,6 +215,18 @@ spec fn count_at(listing: [u8], at: Int) -> Int {
 
 spec fn is_line_of(listing: [u8], at: Int, word: [u8]) -> Bool {
   is_line_start(listing, at) and word_at(listing, at) == word
+}
+
+// Neither end is inside a line. The lines before `low` have earlier words, and none from `high`
+// does.
+spec fn is_boundary_between(listing: [u8], word: [u8], low: Int, high: Int) -> Bool {
+  (low == listing.size or is_line_start(listing, low))
+    and (high == listing.size or is_line_start(listing, high))
+    and every at in 0..listing.size {
+      if is_line_start(listing, at) {
+        if word_at(listing, at).less(word) { at < high } else { low <= at }
+      }
+    }
 }
 
 // The count on the word's line, or 0 if it has none.

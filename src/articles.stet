@@ -2,8 +2,8 @@
 // kept, so that the articles can be read as they were at an earlier revision.
 import server/store
 import ./expression { Pattern }
+import ./merge { Merge, sorted_words }
 import ./summary { Builder, Summary }
-import ./word_queue { WordQueue, sorted_words }
 import ./words
 
 // The numbers in the protocol stop here, so that a client can hold them in a double.
@@ -246,13 +246,14 @@ pub fn Articles.summarize(self) -> Summary {
     .all_by(it => it.until)
     .before(no_end)
     .map(row => row.read(version => sorted_words(version.words)))
-  var word = "", ended_words = WordQueue(ended)
+  var word = "", ended_words = Merge()
+  for text in ended { ended_words.add(text) }
   var builder =
     Builder(@versions.count_by(it => it.until, no_end), @versions.sum_by(it => it.until, no_end))
   loop {
     var later_words = @versions.all_by(it => it.postings).after(word)
     word = (later_words.next() else return builder.finish()).walk_key().0
-    count = @versions.all_by(it => it.postings).under(word).count() - ended_words.remove(word)
+    count = @versions.all_by(it => it.postings).under(word).count() - ended_words.pop_all(word)
     if count > 0 { builder.add(word, count) }
   }
 }

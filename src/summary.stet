@@ -3,6 +3,7 @@
 import codec
 import sha256
 import server/store
+import ./merge { Merge }
 import ./refusal { Refusal }
 import ./words
 
@@ -91,39 +92,27 @@ pub fn digest_of(text: Str) -> Text {
 
 // ## Prefixes
 
-// A line of a listing, and all that follows it.
-data Cursor { word: Str, count: ArticleCount, rest: Str }
-
 // Adds up each word's counts over the summaries, and returns the highest total of any that begins
 // with the prefix, or 0. There may be millions, so it merges the listings and keeps no table.
 pub fn commonest_count(summaries: [Frozen<Summary>], prefix: Str) -> Size {
   tested claim is_commonest(result, summaries, prefix)
 
-  starts = summaries.filter_map(
-    summary => cursor_at(summary.listing[summary.skip_words_before(prefix)..], prefix)
-  )
-  var cursors = Heap.of(starts, (a, b) => a.word < b.word)
+  var lines = Merge()
+  for summary in summaries {
+    lines.add(summary.listing[summary.skip_words_before(prefix)..])
+  }
+
+  // A space comes before any byte of a word, so the lines' order is their words'.
   var word: Str = "", total: Size = 0, highest: Size = 0
-  while cursors.pop((a, b) => a.word < b.word) is some(cursor) {
-    total = if cursor.word == word { total + cursor.count } else { cursor.count }
-    word = cursor.word
+  while lines.pop() is some(line) {
+    (listed, count) = parse_line(line) else panic("a Builder wrote the line")
+    if not listed.starts_with(prefix) { break }
+    total = if listed == word { total + count } else { count }
+    word = listed
     highest = max(highest, total)
-    if cursor_at(cursor.rest, prefix) is some(next) {
-      cursors.push(next, (a, b) => a.word < b.word)
-    }
   }
 
   highest
-}
-
-// It's none unless the first line's word begins with the prefix.
-fn cursor_at(lines: Str, prefix: Str) -> Cursor? {
-  from lines
-
-  (line, after) = lines.cut('\n')
-  rest = try after
-  (word, count) = parse_line(line) else panic("a Builder wrote the line")
-  if word.starts_with(prefix) { Cursor { word, count, rest } } else { none }
 }
 
 // ## Making a summary

@@ -84,7 +84,7 @@ fn normalized(text: Str, rules: Rules) -> Text {
 fn respaced(text: Str, rules: Rules) -> Text {
   var spaced = "", follows_digit = false
   visit_chars(text, rules, c => {
-    if rules.separates_exponents and follows_digit and is_superscript_or_fraction(c) {
+    if follows_digit and is_superscript_or_fraction(c) and rules.separates_exponents {
       spaced.push(' ')
     }
 
@@ -96,9 +96,9 @@ fn respaced(text: Str, rules: Rules) -> Text {
 }
 
 // Calls `visit` for each character, apart from the invisible ones if the rules drop those.
-fn visit_chars(text: Str, rules: Rules, visit: fn(Char)) {
+inline fn visit_chars(text: Str, rules: Rules, visit: fn(Char)) {
   for c in text.chars {
-    if not (rules.drops_invisible and is_invisible(c)) { visit(c) }
+    if not (is_invisible(c) and rules.drops_invisible) { visit(c) }
   }
 }
 
@@ -106,7 +106,7 @@ fn is_invisible(c: Char) -> Bool { c is '\u{200c}' | '\u{200d}' | '\u{2060}' | '
 
 // NFKD would spell these as letters, which would join the name before them. It leaves ® alone.
 fn is_trademark(c: Char, rules: Rules) -> Bool {
-  c is '™' | '℠' or (rules.knows_rare_trademarks and c is 'Ⓡ' | '🅪' | '🅫' | '🅬')
+  c is '™' | '℠' or (c is 'Ⓡ' | '🅪' | '🅫' | '🅬' and rules.knows_rare_trademarks)
 }
 
 fn is_superscript_or_fraction(c: Char) -> Bool {
@@ -114,6 +114,7 @@ fn is_superscript_or_fraction(c: Char) -> Bool {
 }
 
 fn respelling(letter: Char, rules: Rules) -> Str? {
+  if Int(letter) < 128 { return none }  // Most letters are ASCII, which no table has.
   if rules.spells_plainly and plain_spelling(letter) is some(plain) { return plain }
   if rules.names_greek { greek_name(letter) } else { none }
 }

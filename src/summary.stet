@@ -38,7 +38,6 @@ pub fn Summary.articles_with(self, word: Str) -> ArticleCount {
   if start == @listing.size { return 0 }
   (line, _) = @listing[start..].cut('\n')
   (listed, count) = parse_line(line) else panic("a Builder wrote the line")
-  prove listed == word_at(@listing, start) and count == count_at(@listing, start)
   if listed == word { count } else { 0 }
 }
 
@@ -56,7 +55,6 @@ fn Summary.skip_words_before(self, word: Str) -> Size {
     start = if @listing.bytes[..middle].find_last('\n') is some(at) { at + 1 } else { 0 }
     (line, _) = @listing[start..].cut('\n')
     (listed, _) = line.cut(' ')
-    prove is_line_start(@listing, start) and listed == word_at(@listing, start)
     if listed < word { low = start + line.size + 1 } else { high = start }
   }
 

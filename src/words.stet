@@ -114,7 +114,8 @@ fn is_superscript_or_fraction(c: Char) -> Bool {
 }
 
 fn respelling(letter: Char, rules: Rules) -> Str? {
-  if Int(letter) < 128 { return none }  // Most letters are ASCII, which no table has.
+  // Both tables' letters are in this range, so most letters needn't be looked up.
+  if letter is not 'ß'..='ω' { return none }
   if rules.spells_plainly and plain_spelling(letter) is some(plain) { return plain }
   if rules.names_greek { greek_name(letter) } else { none }
 }

@@ -246,11 +246,11 @@ On four cores, a shard with 200,000 abstracts of 200 words took 1.5 GB and 23 s 
 `FIND` and `COUNT` add nothing to the index, and read each article that could match once for each page or count. With 50,000 abstracts, that took 40 ms for three ordinary words joined by `AND`, and 0.1 s by `OR`, which is ten times what `SEARCH` takes. A prefix of nearly every word took 0.4 s, and 1,000 common words, prefixes or three-word phrases took 0.6 to 3 s. The slowest that was tried, 250 phrases of 75 very wide prefixes, took 30 s. Other requests are served meanwhile, though on a full shard a `PUT` may wait for them.
 
 ## Upgrading
-There have been three releases before this one. What tells them apart is how they split text into words, and each keeps the changes of those before it.
+Releases are told apart by how they split text into words, and three came before this one. Each row says what differs from the row above.
 
-| Release | What it changed | Its name in src/words.stet |
+| Release | How it splits text | Its name in src/words.stet |
 |-|-|-|
-| First | It read ™ and ℠ as letters, so "Keytruda™" was `keytrudatm`. | Its editions now use `v1`. |
+| First | ™ and ℠ are read as letters, so "Keytruda™" is `keytrudatm`. | Its editions now use `v1`. |
 | Second | ™ and ℠ end a word. | `v1` |
 | Third | "Løken" is `loken`, and "10⁶" is two words. Invisible characters are dropped, and Ⓡ, 🅪, 🅫 and 🅬 end a word. | `v2` |
 | This one | A Greek letter is read as its name. | `v3` |
@@ -264,7 +264,7 @@ An earlier release's data still opens, and its articles keep the words that they
     - a superscript digit or a fraction sign straight after one of 0 to 9, as in `10⁶` or `2½`
     - Ⓡ, 🅪, 🅫 or 🅬
   - ™ or ℠, if the first release saved it, which read `Keytruda™` as `keytrudatm`
-- **An edition that's already saved keeps its fingerprint, its positions and its answers,** since it goes on splitting queries as its own release did. So there `TNF-alpha` still misses "TNF-α", and in one from the first or second release, `loken` misses "Løken". There are three exceptions. In an edition from the first release, `Keytruda™` now means `keytruda`. Every edition refuses [other databases' syntax](#search-strategies). And one from the third release drops invisible characters anywhere in an expression.
+- **An edition that's already saved keeps its fingerprint, its positions and its answers,** since it goes on splitting queries as its own release did. So there `TNF-alpha` still misses "TNF-α", and in one from the first or second release, `loken` misses "Løken". There are three exceptions. In an edition from the first release, `Keytruda™` now means `keytruda`. Every edition refuses [other databases' syntax](#search-strategies). And one from the third release or later drops invisible characters anywhere in an expression.
 - **Upgrade every shard before you make the next edition.** A new edition never has a fingerprint that an earlier release would give, so their pages can't be merged. Summaries still pass between them.
 - **Take a backup if you may go back.** An earlier release refuses a data folder once a new edition has been saved in it.
 
